@@ -1,0 +1,107 @@
+// Reads the records of the input file by position, without ever holding a whole one.
+import io
+
+// The least that's worth asking the system for. A smaller read costs about as much.
+pub const small_read = 512
+
+pub type ChunkSize = Size where it > 0
+
+// A file of records. Reads see one more terminator just past its end, so that every record has
+// one, even if the file's last doesn't.
+pub type Input {
+  file: io.File,
+  opened_as: io.Stat,
+  pub readonly size: Size,
+  pub readonly terminator: u8,
+  pub readonly chunk_size: ChunkSize,  // how much to read at a time when reading in order
+}
+
+pub fn Input.open(path: Path, terminator: u8, chunk_size: ChunkSize) -> Input {
+  file = io.open(path)
+  opened_as = file.stat()
+  if opened_as.kind is :folder { fail file.error(:is_folder) }
+  if opened_as.kind is not :file { fail file.error(:not_file) }
+  Input { file, size: opened_as.size, opened_as, terminator, chunk_size }
+}
+
+pub fn Input.changed_error(self) -> io.Error { @file.error(:changed) }
+
+// Each pass relies on what the earlier ones saw, so a result only counts if this succeeds after it.
+pub fn Input.check_unchanged(self) {
+  now = @file.stat()
+  if now.size != @size or now.modified != @opened_as.modified { fail @changed_error() }
+
+  // A file in /proc says that it's empty, whatever it holds.
+  if @file.read_exact(@size, 1) is not none { fail @changed_error() }
+}
+
+// The part of an Input that was read last. Use each Window with just one Input.
+pub type Window { buffer: List<u8> = [], start: Size = 0, filled: Size = 0 }
+
+pub fn Window.new() -> Window { Window {} }
+
+pub fn Window.has(self, position: Size) -> Bool { @start <= position < @start + @filled }
+
+// Moves the window to `position`, and reads `wanted` bytes, or as many as there are.
+pub fn Window.load(edit self, input: Input, position: Size, wanted: Int) {
+  require position <= input.size, wanted > 0
+
+  count = min(wanted, input.size + 1 - position)
+  in_file = min(wanted, input.size - position)
+  @filled = 0
+  @buffer.grow_to(count, 0)
+  if input.file.read_at(position, edit @buffer[..in_file]) < in_file { fail input.changed_error() }
+  if in_file < count { @buffer[in_file] = input.terminator }
+  (@start, @filled) = (position, count)
+}
+
+// Like `load`, but reads nothing if the window has the byte at `position` already.
+pub inline fn Window.reach(edit self, input: Input, position: Size, wanted: Int) {
+  if not @has(position) { @load(input, position, wanted) }
+}
+
+pub fn Window.bytes_from(self, position: Size) -> [u8] {
+  require @has(position)
+
+  @buffer[position - @start..@filled]
+}
+
+// Passes the record at `start` to `visit` in pieces, without its terminator.
+pub fn Window.each_piece(edit self, input: Input, start: Size, visit: fn([u8])) {
+  var done: Size = 0
+  loop {
+    @reach(input, start + done, input.read_size_after(done))
+    bytes = @bytes_from(start + done)
+    end = bytes.find_or_end(input.terminator)
+    visit(bytes[..end])
+    if end < bytes.size { return }
+    done += end
+  }
+}
+
+// A record's length isn't known until it ends, so its reads start small, and then double.
+fn Input.read_size_after(self, done: Size) -> ChunkSize { min(max(done, small_read), @chunk_size) }
+
+// Compares the records at `earlier` and `later`, each through its own window. If their bytes are
+// identical, it returns the size of one, with its terminator.
+pub fn Input.size_if_identical(
+  self,
+  earlier: Size,
+  edit earlier_window: Window,
+  later: Size,
+  edit later_window: Window,
+) -> Size? {
+  var done: Size = 0
+  loop {
+    earlier_window.reach(self, earlier + done, @read_size_after(done))
+    later_window.reach(self, later + done, @read_size_after(done))
+    expected = earlier_window.bytes_from(earlier + done)
+    actual = later_window.bytes_from(later + done).first_items(expected.size)
+    if actual.find(@terminator) is some(end) {
+      return if actual[..end + 1] == expected[..end + 1] { done + end + 1 } else { none }
+    }
+
+    if actual != expected[..actual.size] { return none }
+    done += actual.size
+  }
+}
