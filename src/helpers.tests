@@ -1,5 +1,7 @@
 import io
 import ./input { ChunkSize, Input }
+import ./runs { Entry, Run }
+import ./spill { Spill }
 
 // With so few letters, generated text has many repeated and empty lines.
 pub table Letter | byte: u8 {
@@ -13,4 +15,16 @@ pub fn spell(letters: [Letter]) -> List<u8> { letters.map(letter => letter.byte)
 pub fn input_of(contents: [u8], chunk_size: ChunkSize) -> Input {
   io.save("in", contents, durable: false)
   Input.open("in", '\n', chunk_size)
+}
+
+pub fn run_of(spill: Spill, entries: [Entry]) -> Run {
+  var run = Run()
+  for entry in entries { run.push(spill, entry) }
+  run
+}
+
+pub fn entries_of(spill: Spill, take run: Run) -> List<Entry> {
+  var reader = run.into_reader(), entries = List<Entry>()
+  while reader.next(spill) is some(entry) { entries.push(entry) }
+  entries
 }
