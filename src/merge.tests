@@ -1,0 +1,27 @@
+import system { FakeDisk }
+import ./helpers { entries_of, run_of }
+import ./spill { BlockPool, Blocks }
+
+with Blocks = BlockPool(), Fs, Disk, FileInfo, FileControl = FakeDisk.new()
+
+type RunCount = Int where 1 <= it <= 300
+
+test "entries that are dealt out to runs come back in order" (owners: List<u16>, count: RunCount) {
+  spill = Spill.create(".", 24)
+  entries = List.filled_by(owners.size, i => Entry { position: i * i, value: Int(owners[i]) })
+  dealt = List.filled_by(count, run => run_of(spill, entries.filter(e => e.value % count == run)))
+  expect entries_of(spill, merge_into_run(spill, dealt)) == entries
+}
+
+test "the next position can be seen without taking it" {
+  spill = Spill.create(".", 24)
+  (near, far) = (Entry { position: 0, value: 9 }, Entry { position: 1 << 50, value: 8 })
+  var merge = Merge(spill, [run_of(spill, [far]), Run(), run_of(spill, [near])])
+  for entry in [near, far] {
+    expect merge.next_position() == entry.position
+    expect merge.next(spill) == entry
+  }
+
+  expect merge.next_position() is none
+  expect Merge(spill, []).next_position() is none
+}
