@@ -1,0 +1,30 @@
+import system { FakeDisk }
+import ./helpers { input_of, run_of }
+import ./runs { Entry }
+import ./spill { BlockPool, Blocks }
+
+with Blocks = BlockPool(), Fs, Disk, FileInfo, FileControl = FakeDisk.new()
+
+// Each drop is a position and a size, and gets a run of its own.
+fn without(input: Input, drops: [(Size, Size)]) -> Text {
+  spill = Spill.create(".", 24)
+  sources = drops.map(((position, value)) => run_of(spill, [Entry { position, value }]))
+  var output = List<u8>()
+  write(input, spill, sources, bytes => output.extend(bytes))
+  output.into_text_lossy()
+}
+
+test "everything but the drops is copied, in order" {
+  input = input_of("a\nbb\nccc\nd", each(1..12))
+  expect without(input, []) == "a\nbb\nccc\nd"
+  expect without(input, [(2, 3)]) == "a\nccc\nd"
+  expect without(input, [(5, 4), (2, 3)]) == "a\nd"
+  expect without(input, [(9, 2), (2, 3)]) == "a\nccc\n"
+}
+
+test "drops that overlap mean that the file changed" {
+  expect without(input_of("a\nbb\nccc\n", 4), [(2, 4), (5, 4)]) fails io.Error {
+    reason: :changed,
+    ..,
+  }
+}
