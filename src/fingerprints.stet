@@ -1,8 +1,9 @@
 // Fingerprints records, and spills each fingerprint with its record's position.
 import cores
+import sha256
 import xxh
 import ./input { Input, Window, small_read }
-import ./runs { Entry }
+import ./runs { Entry, Run }
 import ./spill { Spill }
 import ./suspects { Partitions }
 
@@ -59,4 +60,25 @@ fn scan_chunk(input: Input, scheme: Scheme, start: Size) -> List<Entry> {
   }
 
   entries
+}
+
+// Adds the records that `collisions` lists to `partitions`, with new fingerprints. Records can be
+// crafted to collide under XXH64 whatever its seed, and would then take a round each, so this uses
+// SHA-256. Its cost doesn't matter, since collisions are otherwise rare.
+pub fn rescan(
+  input: Input,
+  spill: Spill,
+  scheme: Scheme,
+  take collisions: Run,
+  take partitions: Partitions,
+) -> Partitions {
+  var reader = collisions.into_reader(), window = Window()
+  while reader.next(spill) is some(Entry { position, .. }) {
+    var hash = sha256.Sha256()
+    hash.add(scheme.seed.le_bytes())
+    window.each_piece(input, position, piece => hash.add(piece))
+    partitions.add(spill, Entry { position, value: scheme.shorten(hash.digest().load_le64(0)) })
+  }
+
+  partitions
 }

@@ -28,3 +28,15 @@ pub fn entries_of(spill: Spill, take run: Run) -> List<Entry> {
   while reader.next(spill) is some(entry) { entries.push(entry) }
   entries
 }
+
+// The spec, in the slow and obvious way. It calls nothing of the program's.
+pub fn plain_keep_first(contents: [u8], terminator: u8 = '\n') -> List<u8> {
+  var seen = Set<List<u8>>(), output = List<u8>()
+  for line in contents.split_inclusive(terminator) {
+    (record, _) = line.cut(terminator)
+    if not seen.has(record) { output.extend(line) }
+    seen.add(record)
+  }
+
+  output
+}

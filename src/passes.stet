@@ -1,0 +1,66 @@
+// Runs the passes in order: fingerprint, find suspects, check their bytes, and copy.
+import cores
+import io
+import ./fingerprints { Scheme }
+import ./input { Input }
+import ./plan { Plan }
+import ./runs { Run }
+import ./spill { BlockPool, Blocks, Spill }
+import ./survivors
+import ./suspects { Partitions }
+import ./verify
+
+pub data Summary {
+  records: Int = 0,
+  dropped: Int = 0,
+  collisions: Int = 0,  // the comparisons that found different bytes
+  temporary_bytes: Int = 0,
+}
+
+// Passes the first copy of each record to `add`. If it fails, discard what it has passed.
+pub fn keep_first(
+  input: Input,
+  temp_folder: Path,
+  plan: Plan,
+  seed: u64,
+  add: fn([u8]) fails io.Error,
+) -> Summary {
+  with Blocks = BlockPool() {
+    spill = Spill.create(temp_folder, plan.block_size)
+    var summary = Summary {}
+    drops = find_drops(input, spill, plan, seed, edit summary)
+    input.check_unchanged()  // This early look saves printing what would have to be discarded.
+    survivors.write(input, spill, drops, add)
+    input.check_unchanged()
+    Summary { ..summary, temporary_bytes: spill.peak_bytes() }
+  }
+}
+
+// Returns a run of drops for each round. There's a second round only if fingerprints collide.
+//
+// If a suspect differs from its original, so does every copy of it, since they all have the same
+// fingerprint. So such records can only repeat each other, and the next round takes just them. An
+// original is never among them, so each round has fewer records than the last.
+fn find_drops(
+  input: Input,
+  spill: Spill,
+  plan: Plan,
+  seed: u64,
+  edit summary: Summary,
+) -> List<Run> {
+  var scheme = Scheme { seed, bits: plan.fingerprint_bits }, drops = List<Run>()
+  var partitions = fingerprints.scan(input, spill, scheme, Partitions(plan.partition_bits))
+  summary.records = partitions.count()
+  loop {
+    found = cores.map(partitions.into_runs(), run => suspects.find(spill, run, plan.table_slots))
+    verdicts = verify.check(input, spill, found, plan.batch)
+    summary.dropped += verdicts.dropped_records
+    summary.collisions += verdicts.collisions.count
+    drops.push(verdicts.drops)
+    if verdicts.collisions.count == 0 { return drops }
+
+    scheme.seed = scheme.seed +% 1
+    empty = Partitions(plan.partition_bits)
+    partitions = fingerprints.rescan(input, spill, scheme, verdicts.collisions, empty)
+  }
+}

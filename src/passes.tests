@@ -1,0 +1,91 @@
+import random
+import system { FakeDisk }
+import ./fingerprints { FingerprintBits }
+import ./helpers { Letter, input_of, plain_keep_first, spell }
+import ./verify { BatchLimits }
+
+with Fs, Disk, FileInfo, FileControl = FakeDisk.new()
+
+fn run_passes(contents: [u8], plan: Plan, seed: u64 = 0) -> (List<u8>, Summary) {
+  var output = List<u8>()
+  input = input_of(contents, plan.chunk_size)
+  summary = keep_first(input, ".", plan, seed, bytes => output.extend(bytes))
+  (output, summary)
+}
+
+// So small that a few records cross chunks, fill blocks, overflow tables and end batches.
+fn tiny_plan(fingerprint_bits: FingerprintBits) -> Plan {
+  Plan {
+    fingerprint_bits,
+    partition_bits: 1,
+    chunk_size: 5,
+    block_size: 24,
+    table_slots: 3,
+    batch: BatchLimits { count: 3, span: 12 },
+  }
+}
+
+fn expect_first_copies(contents: [u8], plan: Plan, seed: u64) {
+  (output, summary) = run_passes(contents, plan, seed)
+  expect output == plain_keep_first(contents)
+  expect summary.records == contents.split_inclusive('\n').size
+  expect summary.records - summary.dropped == output.split_inclusive('\n').size
+
+  // A second run removes nothing.
+  expect run_passes(output, plan, seed +% 99).0 == output
+}
+
+test "it matches the plain version, however weak the fingerprints" (
+  letters: List<Letter>,
+  seed: u64,
+) {
+  expect_first_copies(spell(letters), tiny_plan(each(0, 2, 48)), seed)
+}
+
+test "it matches the plain version on shuffled repeats, under any plan" (seed: u32) {
+  var rng = random.new(seed)
+  plan = Plan {
+    fingerprint_bits: [3, 6, 48][rng.below(3)],
+    partition_bits: rng.below(4),
+    chunk_size: 8 + rng.below(700),
+    block_size: 17 + rng.below(50),
+    table_slots: 2 + rng.below(20),
+    batch: BatchLimits { count: 1 + rng.below(40), span: rng.below(3000) },
+  }
+
+  records = List.filled_by(30, i => "x".repeat(rng.below(2 << (i % 10))) + "{i % 3}")
+  contents = List.filled_by(80, _ => records[rng.below(30)][..]).join("\n")
+  expect_first_copies(contents, plan, seed)
+}
+
+test "records that collide with an earlier one still lose their own repeats" {
+  (output, summary) = run_passes("a\nb\nc\nb\na\nc", tiny_plan(0))
+  expect output == "a\nb\nc\n".bytes
+
+  // Four differ from a, and then two differ from b.
+  expect summary.collisions == 6
+}
+
+test "long records spill a few bytes each, and not their contents" {
+  contents = List.filled_by(300, i => "{(i % 200).zero_pad(999)}\n").join("")
+  plan = Plan { ..tiny_plan(48), chunk_size: 4096, block_size: 128, table_slots: each(20, 1000) }
+  (output, summary) = run_passes(contents, plan)
+  expect output == contents.bytes[..200_000]
+  expect 0 < summary.temporary_bytes <= 12 * 300
+}
+
+test "a full temporary disk is a failure" {
+  input = input_of("a\nb\n".repeat(50), 5)
+  Fs.free_bytes = 0
+  expect keep_first(input, ".", tiny_plan(48), 0, _ => {}) fails io.Error { reason: :full, .. }
+}
+
+test "when the disk fails, so does the run, or else its output is right" {
+  contents = "a\nb\nc\nb\na\nd\nc\ne\na\ne\nf\nb"
+  input = input_of(contents, 16)
+  simulate(() => {
+    var output = List<u8>()
+    _ = keep_first(input, ".", tiny_plan(2), 0, bytes => output.extend(bytes)) catch _ { return }
+    expect output == "a\nb\nc\nd\ne\nf\n".bytes
+  })
+}
