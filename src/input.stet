@@ -66,6 +66,8 @@ pub fn Window.bytes_from(self, position: Size) -> [u8] {
   @buffer[position - @start..@filled]
 }
 
+pub fn Window.prefetch(self, position: Size) { @buffer.prefetch(position - @start) }
+
 // Passes the record at `start` to `visit` in pieces, without its terminator.
 pub fn Window.each_piece(edit self, input: Input, start: Size, visit: fn([u8])) {
   var done: Size = 0

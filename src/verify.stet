@@ -11,6 +11,9 @@ import ./spill { Spill }
 // Reading through a gap of this many bytes costs about as much as another system call.
 const cheap_gap = 4096
 
+// In the order of their originals, suspects are scattered in memory, so each is fetched early.
+const prefetch_distance = 4
+
 // The most suspects in a batch, and the most bytes from its first to its last.
 pub data BatchLimits { count: Size, span: Size }
 
@@ -98,7 +101,12 @@ fn check_batch(input: Input, batch: [Entry]) -> BatchVerdicts {
 fn compare_all(input: Input, suspects: [Suspect], edit held: Window) -> BatchVerdicts {
   var originals = Window(), verdicts = BatchVerdicts {}
   for index, suspect in suspects {
-    if not originals.has(suspect.original) {
+    if suspects.get(index + prefetch_distance) is some(soon) { held.prefetch(soon.position) }
+
+    // Load afresh if the original is only partly there. The comparison would get the rest by small
+    // reads, which would end inside the next original, and so on for the whole batch.
+    last_byte = suspect.original + min(suspect.size_hint, input.chunk_size) - 1
+    if not originals.has(suspect.original) or not originals.has(last_byte) {
       originals.load(input, suspect.original, read_size(suspects[index..], input.chunk_size))
     }
 

@@ -34,6 +34,19 @@ test "an overlap takes two reads, and is dropped as one stretch" {
   expect Disk.read_at_yielding.calls.size == 2
 }
 
+test "reads stay large after an original crosses the end of one" {
+  spill = Spill.create(".", 4096)
+  export = List.filled_by(100, i => "{i.zero_pad(999)}\n").join("")
+  input = input_of(export + export, 10_500)
+  suspects = run_of(spill, List.filled_by(100, i => suspect_of(100_000 + 1000 * i, 1000 * i)))
+  verdicts = check(input, spill, [suspects], BatchLimits { count: 100, span: 100_000 })
+  expect verdicts.dropped_records == 100
+
+  // One for the suspects, one for every ten originals, and two to finish the last pair, whose size
+  // isn't known beforehand.
+  expect Disk.read_at_yielding.calls.size == 13
+}
+
 test "a read covers the originals that are close together, up to a limit" {
   suspects = [0, 50, 9000].map(original => Suspect { position: 10_000, original, size_hint: 10 })
   expect read_size(suspects, 1 << 20) == 60
