@@ -24,17 +24,18 @@ const memory_per_chunk_byte = 128
 const memory_per_slot = 16
 const memory_per_suspect = 160
 
-// A quarter of the budget is left for the blocks that runs hold, and the cores share the rest.
+// The cores share half of the budget. The rest is for the two blocks that each partition holds
+// while they're merged, and for memory that has been freed but not yet returned to the system.
 pub fn Plan.within_memory(budget: Budget, core_count: Size) -> Plan {
   require 1 <= core_count <= budget / memory_per_core
 
-  share = budget * 3 / 4 / core_count
+  share = budget / 2 / core_count
   Plan {
     // Among a billion different records, about 1,800 pairs collide.
     fingerprint_bits: 48,
     partition_bits: 8,
     chunk_size: min(share / memory_per_chunk_byte, 256 << 10),
-    block_size: if budget < 256 << 20 { 4 << 10 } else { 32 << 10 },
+    block_size: if budget < 128 << 20 { 8 << 10 } else { 32 << 10 },
     table_slots: share / memory_per_slot,
     batch: BatchLimits { count: share / 2 / memory_per_suspect, span: share / 2 },
   }
