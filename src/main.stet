@@ -3,6 +3,7 @@ import cli
 import cores
 import io
 import settings
+import sockets
 import ./input { Input }
 import ./passes { Summary }
 import ./plan { Budget, Plan, memory_per_core }
@@ -65,9 +66,23 @@ fn print_stats(summary: Summary) {
   io.print_error("temporary bytes: {summary.temporary_bytes}")
 }
 
-fn main() -> u8 {
-  options = cli.read<Options>("keepfirst") catch e { return cli.report(e) }
-  summary = run(options) catch e { return io.report(1, "keepfirst: {e}") }
+fn run_and_report(options: Options) -> u8 {
+  summary = run(options) catch e {
+    // After Ctrl-C or `| head`, the program ends by that signal, which needs no message.
+    if e.reason is :canceled or (e.reason is :closed and options.out is none) { return 1 }
+    return io.report(1, "keepfirst: {e}")
+  }
+
   if options.stats { print_stats(summary) }
   0
+}
+
+fn main() -> u8 {
+  options = cli.read<Options>("keepfirst") catch e { return cli.report(e) }
+
+  // A signal cancels the work first, so that a half-saved output, which may be huge, is removed.
+  (exit_code, received) =
+    sockets.until_signal([:int, :term, :hup], 30s, () => run_and_report(options))
+  if received is some(signal) { Signals.exit_with_signal(signal) }
+  exit_code
 }

@@ -71,6 +71,27 @@ test "two runs at once act as if one ran after the other" with scenarios {
   with_tool(() => check_concurrent("in -o out", each("in -o out", "in -o in")))
 }
 
+test "if the input grows during a run, the run fails or saves a right result" with scenarios {
+  with_tool(() => {
+    operation = each(1..=40)
+    (result, growth) = sim.pause_at_file_operation(
+      operation,
+      1m,
+      () => run_command("in -o out"),
+      _ => scenarios.main_host()
+        .edit_disk(disk => disk.files.get_or_insert("in", []).extend("d\nb\n")),
+    )
+
+    if operation == 40 { expect growth is none }  // So no operation was left out.
+    if result.exit_code == 0 {
+      expect read_file("out") is some("b\na\nc\n" | "b\na\nc\nd\n")
+    } else {
+      expect result.exit_code == 1 and result.stderr.contains("changed")
+      expect read_file("out") == "old"
+    }
+  })
+}
+
 test "a reader that goes away ends the tool with 141" with scenarios {
   with_tool(() => {
     process = start_command("in")
