@@ -1,0 +1,73 @@
+#!/usr/bin/env python3
+# Runs the built program, $PROGRAM, on files that are larger than its memory, with real threads.
+import os
+import random
+import struct
+import subprocess
+
+rng = random.Random(1)
+
+
+def run(source, target, memory):
+    command = [os.environ["PROGRAM"], source, "-o", target, "-m", memory, "-T", ".", "--stats"]
+    result = subprocess.run(command, stderr=subprocess.PIPE, text=True)
+    assert result.returncode == 0, result.stderr
+    return {name: int(n) for name, n in (line.split(": ") for line in result.stderr.splitlines())}
+
+
+# Compares the output with a dict's keys, checks that a second run removes nothing, and returns the
+# first run's counts.
+def check(records, memory="64M"):
+    with open("in", "wb") as file:
+        file.write(b"\n".join(records) + b"\n")
+    survivors = dict.fromkeys(records)
+    expected = b"\n".join(survivors) + b"\n"
+    stats = run("in", "out", memory)
+    assert (stats["records"], stats["dropped"]) == (len(records), len(records) - len(survivors))
+    assert run("out", "again", memory)["dropped"] == 0
+    for name in ["out", "again"]:
+        with open(name, "rb") as file:
+            assert file.read() == expected, f"{name} is wrong"
+    return stats
+
+
+def overlapping_exports_spill_little():
+    rows = [b"%d," % i + b"x" * rng.randrange(1000, 3000) for i in range(55_000)]
+    stats = check([row for start in range(0, 50_000, 5000) for row in rows[start : start + 10_000]])
+    assert stats["temporary bytes"] < os.path.getsize("in") / 100
+
+
+def shuffled_repeats_spill_a_few_bytes_each():
+    rows = [b"%d," % i + b"x" * (i % 150) for i in range(500_000)]
+    stats = check(rng.choices(rows, k=1_500_000))
+    assert 0 < stats["temporary bytes"] < 10 * stats["records"]
+
+
+def one_record_fills_one_partition():
+    check([b""] * 5_000_000 + [b"end"])
+
+
+def records_are_larger_than_memory():
+    huge = b"x" * 20_000_000
+    check([huge + b"a", b"short", huge + b"b", huge + b"a", huge, b"short"], memory="16M")
+
+
+# These records collide under XXH64 for nearly every seed: the first word adds k to a lane just after
+# its rotation, and that lane's next word takes the difference out again.
+def crafted_collisions_take_one_more_round():
+    prime_1, prime_2, modulus = 0x9E3779B185EBCA87, 0xC2B2AE3D27D4EB4F, 1 << 64
+    inverse = pow(prime_2, -1, modulus)
+    rows = [
+        struct.pack("<Q24xQ24x", (k << 33) * inverse % modulus, -k * prime_1 * inverse % modulus)
+        for k in range(20_000)
+    ]
+    rows = [row for row in rows if b"\n" not in row]
+    stats = check(rows + rng.choices(rows, k=len(rows)))
+    assert len(rows) < stats["collisions"] < 3 * len(rows)
+
+
+overlapping_exports_spill_little()
+shuffled_repeats_spill_a_few_bytes_each()
+one_record_fills_one_partition()
+records_are_larger_than_memory()
+crafted_collisions_take_one_more_round()
