@@ -35,6 +35,15 @@ pub fn Input.check_unchanged(self) {
   if @file.read_exact(@size, 1) is not none { fail @changed_error() }
 }
 
+// Whether all that has been read of the file agrees with its holding `contents`.
+pub spec fn Input.holds(self, contents: [u8]) -> Bool {
+  contents.size == @size and io.holds(@file.name, contents)
+}
+
+spec fn Input.byte_at(self, contents: [u8], position: Int) -> u8 {
+  contents.get(position) else @terminator
+}
+
 // The part of an Input that was read last. Use each Window with just one Input.
 pub type Window { buffer: List<u8> = [], start: Size = 0, filled: Size = 0 }
 
@@ -42,9 +51,18 @@ pub fn Window.new() -> Window { Window {} }
 
 pub fn Window.has(self, position: Size) -> Bool { @start <= position < @start + @filled }
 
+// Whether the window has the bytes that `contents` has at its position.
+pub spec fn Window.shows(self, input: Input, contents: [u8]) -> Bool {
+  @filled <= @buffer.size
+    and every i in 0..@filled { @buffer[i] == input.byte_at(contents, @start + i) }
+}
+
 // Moves the window to `position`, and reads `wanted` bytes, or as many as there are.
 pub fn Window.load(edit self, input: Input, position: Size, wanted: Int) {
   require position <= input.size, wanted > 0
+  claim every contents: List<u8> {
+    if succeeds and input.holds(contents) { @shows(input, contents) }
+  }
 
   count = min(wanted, input.size + 1 - position)
   in_file = min(wanted, input.size - position)
@@ -84,6 +102,22 @@ pub fn Window.each_piece(edit self, input: Input, start: Size, visit: fn([u8])) 
 // A record's length isn't known until it ends, so its reads start small, and then double.
 fn Input.read_size_after(self, done: Size) -> ChunkSize { min(max(done, small_read), @chunk_size) }
 
+// Whether the records at `a` and `b` both have at least `count` bytes, and agree in those.
+spec fn Input.agree_for(self, contents: [u8], a: Int, b: Int, count: Int) -> Bool {
+  every i in 0..count {
+    @byte_at(contents, a + i) == @byte_at(contents, b + i)
+      and @byte_at(contents, b + i) != @terminator
+  }
+}
+
+// Whether the records at `a` and `b` have identical bytes, and `size` of them with the terminator.
+pub spec fn Input.are_identical(self, contents: [u8], a: Int, b: Int, size: Int) -> Bool {
+  size > 0
+    and @agree_for(contents, a, b, size - 1)
+    and @byte_at(contents, a + size - 1) == @terminator
+    and @byte_at(contents, b + size - 1) == @terminator
+}
+
 // Compares the records at `earlier` and `later`, each through its own window. If their bytes are
 // identical, it returns the size of one, with its terminator.
 pub fn Input.size_if_identical(
@@ -93,8 +127,31 @@ pub fn Input.size_if_identical(
   later: Size,
   edit later_window: Window,
 ) -> Size? {
+  claim never uses files except [files.read]
+  claim every contents: List<u8> {
+    if succeeds
+        and @holds(contents)
+        and (old earlier_window).shows(self, contents)
+        and (old later_window).shows(self, contents) {
+      earlier_window.shows(self, contents) and later_window.shows(self, contents) and match result {
+        some(size) => @are_identical(contents, earlier, later, size)
+        none => every size: Int { not @are_identical(contents, earlier, later, size) }
+      }
+    }
+  }
+
   var done: Size = 0
   loop {
+    invariant every contents: List<u8> {
+      if @holds(contents)
+          and (old earlier_window).shows(self, contents)
+          and (old later_window).shows(self, contents) {
+        earlier_window.shows(self, contents)
+          and later_window.shows(self, contents)
+          and @agree_for(contents, earlier, later, done)
+      }
+    }
+
     earlier_window.reach(self, earlier + done, @read_size_after(done))
     later_window.reach(self, later + done, @read_size_after(done))
     expected = earlier_window.bytes_from(earlier + done)

@@ -32,7 +32,7 @@ data BatchVerdicts {
 }
 
 // `size_hint` is as much of the suspect as has been seen. It's only for planning reads.
-data Suspect { position: Size, original: Size, size_hint: Size }
+data Suspect { position: Size, original: Size, size_hint: Size } where original < position
 
 // Checks runs that came from `suspects.find`, on all cores.
 pub fn check(
@@ -99,8 +99,24 @@ fn check_batch(input: Input, batch: [Entry]) -> BatchVerdicts {
 }
 
 fn compare_all(input: Input, suspects: [Suspect], edit held: Window) -> BatchVerdicts {
+  // Whatever the suspects are, one is dropped only if its bytes come earlier in the file too.
+  claim never uses files except [files.read]
+  claim before BatchVerdicts.drop(_, position, size) {
+    every contents: List<u8> {
+      if input.holds(contents) and (old held).shows(input, contents) {
+        any earlier in 0..position { input.are_identical(contents, earlier, position, size) }
+      }
+    }
+  }
+
   var originals = Window(), verdicts = BatchVerdicts {}
   for index, suspect in suspects {
+    invariant every contents: List<u8> {
+      if input.holds(contents) and (old held).shows(input, contents) {
+        originals.shows(input, contents) and held.shows(input, contents)
+      }
+    }
+
     if suspects.get(index + prefetch_distance) is some(soon) { held.prefetch(soon.position) }
 
     // Load afresh if the original is only partly there. The comparison would get the rest by small
