@@ -11,3 +11,12 @@
 4. Only fingerprints and positions are spilled, so temporary space is far smaller than the input when records are long.
 5. Neither the file nor any one record has to fit in memory.
 6. A run that fails says so, and never leaves half a result in the file that `--out` names.
+
+## Other rules
+- Bytes are compared as they are. A CR before a newline, or a byte-order mark, is part of its record, and an empty line is a record like any other.
+- A last record that has no terminator and survives is copied without one.
+- A pipe is refused as the input, since reading it twice would mean spilling all of it.
+- If the input changes during a run, the run fails with exit code 1, and anything that it has printed should be discarded. A change that keeps both the size and the modification time isn't noticed.
+- If records average under about 8 bytes, the temporary file is larger than the input.
+- `--memory` is a target. The index of spilled blocks is extra, at under 1% of the temporary space. At most one core is used for each 16M.
+- Ctrl-C, SIGTERM and SIGHUP remove an unfinished `--out` file, and then end the program by that signal.
