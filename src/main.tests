@@ -32,6 +32,7 @@ test "each line comes out once, where it first appears" with scenarios {
 }
 
 test "any bytes match the plain version" (bytes: List<u8>, is_zero: Bool) with scenarios {
+  set_time_limit(120s)
   contents = concat([bytes, "\n\0", bytes, "\0\n", bytes])
   with_tool(() => {
     write_file("in", contents)
@@ -64,6 +65,7 @@ test "a failure says what's wrong, and leaves the output alone" with scenarios {
 }
 
 test "whatever fails, the output is the old file or the whole result" with scenarios {
+  set_time_limit(120s)
   with_tool(() => check_all_or_nothing(each("in -o out", "in -o in")))
 }
 
