@@ -1,29 +1,37 @@
 import system { FakeDisk }
-import ./helpers { Letter, entries_of, input_of, spell }
-import ./input { ChunkSize }
+import ./helpers { Letter, entries_of, hash_of, input_of, spell }
 import ./spill { BlockPool, Blocks }
 
 with Blocks = BlockPool(), Fs, Disk, FileInfo, FileControl = FakeDisk.new()
 
 const scheme = Scheme { seed: 7, bits: 48 }
 
-fn expect_plain_scan(contents: [u8], chunk_size: ChunkSize) {
+fn expect_plain_scan(contents: [u8], segment_size: ChunkSize, chunk_size: ChunkSize) {
   var expected = List<Entry>(), position = 0
   for line in contents.split_inclusive('\n') {
-    expected.push(Entry { position, value: Int(xxh.xxh64(line.cut('\n').0, 7) % (1 << 48)) })
+    expected.push(Entry { position, value: Int(hash_of(line.cut('\n').0, 7) % (1 << 48)) })
     position += line.size
   }
 
   spill = Spill.create(".", 40)
-  scanned = scan(input_of(contents, chunk_size), spill, scheme, Partitions(0))
+  scanned = scan(input_of(contents, chunk_size), spill, scheme, segment_size, Partitions(0))
   expect entries_of(spill, scanned.into_runs()[0]) == expected
 }
 
-test "each record is fingerprinted once, wherever the chunks divide it" (letters: List<Letter>) {
-  expect_plain_scan(spell(letters), each(1, 2, 3, 7, 100))
+test "each record is fingerprinted once, wherever the segments divide it" (letters: List<Letter>) {
+  expect_plain_scan(spell(letters), each(1, 2, 3, 7, 100), 1)
 }
 
 test "a record that spans many chunks has the fingerprint that it would have in one" {
   long = "0123456789".repeat(300)
-  expect_plain_scan("a\n{long}\nb\n{long}", each(31, 600, 3002, 3003, 10_000))
+  expect_plain_scan(
+    "a\n{long}\nb\n{long}",
+    each(31, 600, 3002, 3003, 10_000),
+    each(31, 600, 3002, 3003, 10_000),
+  )
+}
+
+test "records of each length end on both sides of a block and a read" {
+  contents = List.filled_by(530, size => "x".repeat(size)).join("\n")
+  expect_plain_scan(contents, each(5000, 200_000), each(256, 1000))
 }

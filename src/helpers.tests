@@ -1,4 +1,5 @@
 import io
+import ./hashing { HashKey, hash_block, initial_state }
 import ./input { ChunkSize, Input }
 import ./runs { Entry, Run }
 import ./spill { Spill }
@@ -15,6 +16,10 @@ pub fn spell(letters: [Letter]) -> List<u8> { letters.map(letter => letter.byte)
 pub fn input_of(contents: [u8], chunk_size: ChunkSize) -> Input {
   io.save("in", contents, durable: false)
   Input.open("in", '\n', chunk_size)
+}
+
+pub fn hash_of(record: [u8], seed: u64) -> u64 {
+  HashKey(seed).finish(initial_state, concat([record, [u8(0); hash_block]]), record.size)
 }
 
 pub fn run_of(spill: Spill, entries: [Entry]) -> Run {

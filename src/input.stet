@@ -84,6 +84,12 @@ pub fn Window.bytes_from(self, position: Size) -> [u8] {
   @buffer[position - @start..@filled]
 }
 
+// Makes sure that `padded` has at least `count` bytes after those that were read.
+pub fn Window.pad(edit self, count: Size) { @buffer.grow_to(@filled + count, 0) }
+
+// The bytes that were read, and then padding, so that vector code can read past their end.
+pub fn Window.padded(self) -> [u8] { @buffer }
+
 pub fn Window.prefetch(self, position: Size) { @buffer.prefetch(position - @start) }
 
 // Passes the record at `start` to `visit` in pieces, without its terminator.
@@ -100,7 +106,9 @@ pub fn Window.each_piece(edit self, input: Input, start: Size, visit: fn([u8])) 
 }
 
 // A record's length isn't known until it ends, so its reads start small, and then double.
-fn Input.read_size_after(self, done: Size) -> ChunkSize { min(max(done, small_read), @chunk_size) }
+pub fn Input.read_size_after(self, done: Size) -> ChunkSize {
+  min(max(done, small_read), @chunk_size)
+}
 
 // Whether the records at `a` and `b` both have at least `count` bytes, and agree in those.
 spec fn Input.agree_for(self, contents: [u8], a: Int, b: Int, count: Int) -> Bool {

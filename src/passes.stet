@@ -49,7 +49,8 @@ fn find_drops(
   edit summary: Summary,
 ) -> List<Run> {
   var scheme = Scheme { seed, bits: plan.fingerprint_bits }, drops = List<Run>()
-  var partitions = fingerprints.scan(input, spill, scheme, Partitions(plan.partition_bits))
+  var partitions =
+    fingerprints.scan(input, spill, scheme, plan.segment_size, Partitions(plan.partition_bits))
   summary.records = partitions.count()
   loop {
     found = cores.map(partitions.into_runs(), run => suspects.find(spill, run, plan.table_slots))

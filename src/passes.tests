@@ -18,6 +18,7 @@ fn tiny_plan(fingerprint_bits: FingerprintBits) -> Plan {
   Plan {
     fingerprint_bits,
     partition_bits: 1,
+    segment_size: 7,
     chunk_size: 5,
     block_size: 24,
     table_slots: 3,
@@ -47,6 +48,7 @@ test "it matches the plain version on shuffled repeats, under any plan" (seed: u
   plan = Plan {
     fingerprint_bits: [3, 6, 48][rng.below(3)],
     partition_bits: rng.below(4),
+    segment_size: 8 + rng.below(2000),
     chunk_size: 8 + rng.below(700),
     block_size: 17 + rng.below(50),
     table_slots: 2 + rng.below(20),
@@ -68,7 +70,14 @@ test "records that collide with an earlier one still lose their own repeats" {
 
 test "long records spill a few bytes each, and not their contents" {
   contents = List.filled_by(300, i => "{(i % 200).zero_pad(999)}\n").join("")
-  plan = Plan { ..tiny_plan(48), chunk_size: 4096, block_size: 128, table_slots: each(20, 1000) }
+  plan = Plan {
+    ..tiny_plan(48),
+    segment_size: 8192,
+    chunk_size: 4096,
+    block_size: 128,
+    table_slots: each(20, 1000),
+  }
+
   (output, summary) = run_passes(contents, plan)
   expect output == contents.bytes[..200_000]
   expect 0 < summary.temporary_bytes <= 12 * 300

@@ -7,6 +7,7 @@ import ./verify { BatchLimits }
 pub data Plan {
   fingerprint_bits: FingerprintBits,
   partition_bits: PartitionBits,
+  segment_size: ChunkSize,
   chunk_size: ChunkSize,
   block_size: Size,
   table_slots: SlotCount,
@@ -19,8 +20,8 @@ pub const memory_per_core = 16 << 20
 pub type Budget = Size where it >= memory_per_core
 
 // The most that each item can cost a core, with its share of the results that are waiting to be
-// spilled. In a chunk, each byte can be a record.
-const memory_per_chunk_byte = 128
+// spilled. In a segment, each byte can be a record.
+const memory_per_segment_byte = 32
 const memory_per_slot = 16
 const memory_per_suspect = 160
 
@@ -34,7 +35,8 @@ pub fn Plan.within_memory(budget: Budget, core_count: Size) -> Plan {
     // Among a billion different records, about 1,800 pairs collide.
     fingerprint_bits: 48,
     partition_bits: 8,
-    chunk_size: min(share / memory_per_chunk_byte, 256 << 10),
+    segment_size: min(share / memory_per_segment_byte, 1 << 20),
+    chunk_size: 128 << 10,
     block_size: if budget < 128 << 20 { 8 << 10 } else { 32 << 10 },
     table_slots: share / memory_per_slot,
     batch: BatchLimits { count: share / 2 / memory_per_suspect, span: share / 2 },

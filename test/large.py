@@ -1,5 +1,6 @@
 #!/usr/bin/env python3
 # Runs the built program, $PROGRAM, on files that are larger than its memory, with real threads.
+import itertools
 import os
 import random
 import struct
@@ -53,8 +54,9 @@ def records_are_larger_than_memory():
 
 
 # These records collide under XXH64 for nearly every seed: the first word adds k to a lane just after
-# its rotation, and that lane's next word takes the difference out again.
-def crafted_collisions_take_one_more_round():
+# its rotation, and that lane's next word takes the difference out again. The rest differ only in
+# the top bits of their words, or in the order of their halves, which a weak product would lose.
+def crafted_records_do_not_collide():
     prime_1, prime_2, modulus = 0x9E3779B185EBCA87, 0xC2B2AE3D27D4EB4F, 1 << 64
     inverse = pow(prime_2, -1, modulus)
     rows = [
@@ -62,12 +64,15 @@ def crafted_collisions_take_one_more_round():
         for k in range(20_000)
     ]
     rows = [row for row in rows if b"\n" not in row]
-    stats = check(rows + rng.choices(rows, k=len(rows)))
-    assert len(rows) < stats["collisions"] < 3 * len(rows)
+    for bits in itertools.product([0, 1 << 31], repeat=14):
+        rows.append(struct.pack("<14I", *bits))
+    for halves in itertools.permutations(range(1, 8)):
+        rows.append(struct.pack("<7I", *halves))
+    assert check(rows + rng.choices(rows, k=len(rows)))["collisions"] == 0
 
 
 overlapping_exports_spill_little()
 shuffled_repeats_spill_a_few_bytes_each()
 one_record_fills_one_partition()
 records_are_larger_than_memory()
-crafted_collisions_take_one_more_round()
+crafted_records_do_not_collide()
