@@ -1,6 +1,8 @@
 import io
+import queue
 import ./hashing { HashKey, hash_block, initial_state }
 import ./input { ChunkSize, Input }
+import ./output { Message }
 import ./runs { Entry, Run }
 import ./spill { Spill }
 
@@ -20,6 +22,19 @@ pub fn input_of(contents: [u8], chunk_size: ChunkSize) -> Input {
 
 pub fn hash_of(record: [u8], seed: u64) -> u64 {
   HashKey(seed).finish(initial_state, concat([record, [u8(0); hash_block]]), record.size)
+}
+
+// With this, a test needs no writer, and can look at the output afterward.
+pub fn roomy_outbox() -> queue.Queue<Message> { queue.Queue<Message>.new(1 << 20) }
+
+// Takes all that has been sent to the output.
+pub fn sent_bytes() -> List<u8> {
+  var bytes = List<u8>()
+  for message in queue.drain<Message>(request => output.Outbox.handle(request)) {
+    if message is :block(block) { bytes.extend(block) }
+  }
+
+  bytes
 }
 
 pub fn run_of(spill: Spill, entries: [Entry]) -> Run {

@@ -5,6 +5,7 @@ import io
 import settings
 import sockets
 import ./input { Input }
+import ./output { Outbox }
 import ./passes { Summary }
 import ./plan { Budget, Plan, memory_per_core }
 
@@ -51,12 +52,13 @@ fn run(options: Options) -> Summary {
 
   // With a known seed, a file could be crafted to crowd one part of a hash table.
   seed = Random.bytes(8).load_le64(0)
-  var summary = Summary {}
-  io.save_or_print(options.out?.path(), add => {
-    summary = passes.keep_first(input, temp_folder, plan, seed, add)
-  })
-
-  summary
+  with Outbox = output.new_outbox() {
+    output.write(
+      options.out?.path(),
+      plan.sync_every,
+      () => passes.keep_first(input, temp_folder, plan, seed),
+    )
+  }
 }
 
 fn print_stats(summary: Summary) {

@@ -1,6 +1,5 @@
 // Runs the passes in order: fingerprint, find suspects, check their bytes, and copy.
 import cores
-import io
 import ./fingerprints { Scheme }
 import ./input { Input }
 import ./plan { Plan }
@@ -17,20 +16,14 @@ pub data Summary {
   temporary_bytes: Int = 0,
 }
 
-// Passes the first copy of each record to `add`. If it fails, discard what it has passed.
-pub fn keep_first(
-  input: Input,
-  temp_folder: Path,
-  plan: Plan,
-  seed: u64,
-  add: fn([u8]) fails io.Error,
-) -> Summary {
+// Sends the first copy of each record to the output. If it fails, discard what it has sent.
+pub fn keep_first(input: Input, temp_folder: Path, plan: Plan, seed: u64) -> Summary {
   with Blocks = BlockPool() {
     spill = Spill.create(temp_folder, plan.block_size)
     var summary = Summary {}
     drops = find_drops(input, spill, plan, seed, edit summary)
     input.check_unchanged()  // This early look saves printing what would have to be discarded.
-    survivors.write(input, spill, drops, add)
+    survivors.write(input, spill, drops, plan.output_block_size)
     input.check_unchanged()
     Summary { ..summary, temporary_bytes: spill.peak_bytes() }
   }

@@ -1,16 +1,17 @@
+import io
 import random
 import system { FakeDisk }
 import ./fingerprints { FingerprintBits }
-import ./helpers { Letter, input_of, plain_keep_first, spell }
+import ./helpers { Letter, input_of, plain_keep_first, roomy_outbox, sent_bytes, spell }
+import ./output { Outbox }
 import ./verify { BatchLimits }
 
-with Fs, Disk, FileInfo, FileControl = FakeDisk.new()
+with Outbox = roomy_outbox(), Fs, Disk, FileInfo, FileControl = FakeDisk.new()
 
 fn run_passes(contents: [u8], plan: Plan, seed: u64 = 0) -> (List<u8>, Summary) {
-  var output = List<u8>()
   input = input_of(contents, plan.chunk_size)
-  summary = keep_first(input, ".", plan, seed, bytes => output.extend(bytes))
-  (output, summary)
+  summary = keep_first(input, ".", plan, seed)
+  (sent_bytes(), summary)
 }
 
 // So small that a few records cross chunks, fill blocks, overflow tables and end batches.
@@ -23,6 +24,8 @@ fn tiny_plan(fingerprint_bits: FingerprintBits) -> Plan {
     block_size: 24,
     table_slots: 3,
     batch: BatchLimits { count: 3, span: 12 },
+    output_block_size: 4,
+    sync_every: 8,
   }
 }
 
@@ -53,6 +56,8 @@ test "it matches the plain version on shuffled repeats, under any plan" (seed: u
     block_size: 17 + rng.below(50),
     table_slots: 2 + rng.below(20),
     batch: BatchLimits { count: 1 + rng.below(40), span: rng.below(3000) },
+    output_block_size: 1 + rng.below(2000),
+    sync_every: 0,
   }
 
   records = List.filled_by(30, i => "x".repeat(rng.below(2 << (i % 10))) + "{i % 3}")
@@ -76,6 +81,7 @@ test "long records spill a few bytes each, and not their contents" {
     chunk_size: 4096,
     block_size: 128,
     table_slots: each(20, 1000),
+    output_block_size: 4096,
   }
 
   (output, summary) = run_passes(contents, plan)
@@ -86,15 +92,14 @@ test "long records spill a few bytes each, and not their contents" {
 test "a full temporary disk is a failure" {
   input = input_of("a\nb\n".repeat(50), 5)
   Fs.free_bytes = 0
-  expect keep_first(input, ".", tiny_plan(48), 0, _ => {}) fails io.Error { reason: :full, .. }
+  expect keep_first(input, ".", tiny_plan(48), 0) fails io.Error { reason: :full, .. }
 }
 
 test "when the disk fails, so does the run, or else its output is right" {
   contents = "a\nb\nc\nb\na\nd\nc\ne\na\ne\nf\nb"
   input = input_of(contents, 16)
   simulate(() => {
-    var output = List<u8>()
-    _ = keep_first(input, ".", tiny_plan(2), 0, bytes => output.extend(bytes)) catch _ { return }
-    expect output == "a\nb\nc\nd\ne\nf\n".bytes
+    _ = keep_first(input, ".", tiny_plan(2), 0) catch _ { return }
+    expect sent_bytes() == "a\nb\nc\nd\ne\nf\n".bytes
   })
 }

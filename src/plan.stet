@@ -12,6 +12,8 @@ pub data Plan {
   block_size: Size,
   table_slots: SlotCount,
   batch: BatchLimits,
+  output_block_size: ChunkSize,
+  sync_every: Size,
 }
 
 // A core that had less would work in pieces too small to be worth starting it for.
@@ -40,5 +42,7 @@ pub fn Plan.within_memory(budget: Budget, core_count: Size) -> Plan {
     block_size: if budget < 128 << 20 { 8 << 10 } else { 32 << 10 },
     table_slots: share / memory_per_slot,
     batch: BatchLimits { count: share / 2 / memory_per_suspect, span: share / 2 },
+    output_block_size: 512 << 10,
+    sync_every: 16 << 20,
   }
 }

@@ -1,17 +1,18 @@
+import io
 import system { FakeDisk }
-import ./helpers { input_of, run_of }
+import ./helpers { input_of, roomy_outbox, run_of, sent_bytes }
+import ./output { Outbox }
 import ./runs { Entry }
 import ./spill { BlockPool, Blocks }
 
-with Blocks = BlockPool(), Fs, Disk, FileInfo, FileControl = FakeDisk.new()
+with Outbox = roomy_outbox(), Blocks = BlockPool(), Fs, Disk, FileInfo, FileControl = FakeDisk.new()
 
 // Each drop is a position and a size, and gets a run of its own.
 fn without(input: Input, drops: [(Size, Size)]) -> Text {
   spill = Spill.create(".", 24)
   sources = drops.map(((position, value)) => run_of(spill, [Entry { position, value }]))
-  var output = List<u8>()
-  write(input, spill, sources, bytes => output.extend(bytes))
-  output.into_text_lossy()
+  write(input, spill, sources, 3)
+  sent_bytes().into_text_lossy()
 }
 
 test "everything but the drops is copied, in order" {
