@@ -3,10 +3,10 @@ import cores
 import masks
 import sha256
 import ./hashing { HashKey, HashState, hash_block, initial_state }
-import ./input { ChunkSize, Input, Window, small_read }
+import ./input { Input, Window }
 import ./runs { Entry, Run }
 import ./spill { Spill }
-import ./suspects { Partitions }
+import ./suspects { PartitionBits, Partitions }
 
 pub type FingerprintBits = Int where 0 <= it <= 56
 
@@ -15,44 +15,48 @@ pub data Scheme { seed: u64, bits: FingerprintBits }
 
 fn Scheme.shorten(self, hash: u64) -> Size { Int(hash & ((u64(1) << @bits) - 1)) }
 
-// Adds every record of the input to `partitions`. Segments are read and hashed on all cores.
+// Returns every record of the input, in a set of partitions for each segment. A core has a whole
+// segment to itself, since handing its entries to another would cost as much as hashing them.
 pub fn scan(
   input: Input,
   spill: Spill,
   scheme: Scheme,
-  segment_size: ChunkSize,
-  take partitions: Partitions,
-) -> Partitions {
-  (filled, _) = cores.fold_stream(
-    0,
-    (edit next) => if next < input.size { replace(edit next, next + segment_size) } else { none },
-    :in_order,
-    partitions,
-    start => scan_segment(input, scheme, start, min(start + segment_size, input.size)),
-    (edit filling, take entries) => for entry in entries { filling.add(spill, entry) },
-  )
-
-  filled
+  bits: PartitionBits,
+  segment_count: Size,
+) -> List<Partitions> {
+  size = max(input.size.ceil_div(segment_count), input.chunk_size)
+  starts = List.filled_by(input.size.ceil_div(size), index => index * size)
+  cores.map(starts, start => scan_segment(input, spill, scheme, bits, start, start + size))
 }
 
-// Returns an entry for each record that starts in the segment, wherever it ends.
-fn scan_segment(input: Input, scheme: Scheme, start: Size, end: Size) -> List<Entry> {
-  var window = Window(), ends = List<u32>(), entries = List<Entry>()
-  position = first_record(input, edit window, start, end) else return entries
+// Takes each record that starts in the segment, wherever it ends.
+fn scan_segment(
+  input: Input,
+  spill: Spill,
+  scheme: Scheme,
+  bits: PartitionBits,
+  start: Size,
+  limit: Size,
+) -> Partitions {
+  end = min(limit, input.size)
+  var window = Window(), ends = List<u32>(), entries = List<Entry>(), partitions = Partitions(bits)
+  position = first_record(input, edit window, start, end) else return partitions
   key = HashKey(scheme.seed)
   var record = OpenRecord { position, hashed_to: position, state: initial_state }
   while record.position < end {
-    // Past the segment's end, only the rest of one record is wanted, so the reads start small.
-    wanted = min((end - record.hashed_to).abs() + small_read, max(input.chunk_size, hash_block))
-    window.load(input, record.hashed_to, wanted)
+    window.load(input, record.hashed_to, max(input.chunk_size, hash_block))
     window.pad(hash_block)
     size = window.bytes_from(record.hashed_to).size
-    find_terminators(window.padded(), size, input.terminator, edit ends)
-    hash_records(key, scheme, window.padded(), size, ends, edit record, edit entries)
+    count = find_terminators(window.padded(), size, input.terminator, edit ends)
+    hash_records(key, scheme, window.padded(), size, ends[..count], edit record, edit entries)
+    for entry in entries {
+      if entry.position < end { partitions.add(spill, entry) }
+    }
+
+    entries.clear()
   }
 
-  entries.truncate(entries.partition_point(entry => entry.position < end))
-  entries
+  partitions
 }
 
 // Returns where the first record starts in a segment, or none if it's all inside an earlier one.
@@ -72,25 +76,30 @@ fn first_record(input: Input, edit window: Window, start: Size, end: Size) -> Si
 // The record that the next read begins in. Its whole blocks before that read are in `state`.
 data OpenRecord { position: Size, hashed_to: Size, state: HashState }
 
-// Sets `ends` to the offsets of the terminators in the first `size` of `bytes`, which are padded.
-simd fn find_terminators(bytes: [u8], size: Size, terminator: u8, edit ends: List<u32>) {
-  ends.clear()
+// Finds the terminators in the first `size` of `bytes`, which are padded. It puts their offsets at
+// the start of `ends`, and returns how many there are.
+simd fn find_terminators(bytes: [u8], size: Size, terminator: u8, edit ends: List<u32>) -> Size {
+  ends.grow_to(bytes.size, 0)
+  edit offsets = ends[..]
+  var count: Size = 0
   for at in 0..size by 64 {
     row = bytes[at..at + 64]
     var found = masks.bitmask_x64(k => row[k] == terminator)
-    total = ends.size + found.count_ones()
+    in_row = found.count_ones()
 
     // Whether a row has one terminator or none can't be predicted, so one is always stored.
-    loop {
-      ends.push(u32(at + masks.first_set_bit(found)))
-      found = masks.clear_first_set_bit(found)
-      if found == 0 { break }
+    offsets[count] = u32(at + masks.first_set_bit(found))
+    if in_row > 1 {
+      for index in 1..in_row {
+        found = masks.clear_first_set_bit(found)
+        offsets[count + index] = u32(at + masks.first_set_bit(found))
+      }
     }
 
-    ends.truncate(total)
+    count += in_row
   }
 
-  while ends.last() is some(last) and last >= size { ends.pop() }
+  offsets[..count].partition_point(offset => offset < size)
 }
 
 // Adds an entry for each record that ends in one read, and moves `record` on to the one that's

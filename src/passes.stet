@@ -42,11 +42,13 @@ fn find_drops(
   edit summary: Summary,
 ) -> List<Run> {
   var scheme = Scheme { seed, bits: plan.fingerprint_bits }, drops = List<Run>()
-  var partitions =
-    fingerprints.scan(input, spill, scheme, plan.segment_size, Partitions(plan.partition_bits))
-  summary.records = partitions.count()
+  var segments = fingerprints.scan(input, spill, scheme, plan.partition_bits, plan.segment_count)
+  summary.records = segments.sum(Partitions.count)
   loop {
-    found = cores.map(partitions.into_runs(), run => suspects.find(spill, run, plan.table_slots))
+    found = cores.map(
+      suspects.by_partition(segments),
+      runs => suspects.find(spill, runs, plan.table_slots),
+    )
     verdicts = verify.check(input, spill, found, plan.batch)
     summary.dropped += verdicts.dropped_records
     summary.collisions += verdicts.collisions.count
@@ -55,6 +57,6 @@ fn find_drops(
 
     scheme.seed = scheme.seed +% 1
     empty = Partitions(plan.partition_bits)
-    partitions = fingerprints.rescan(input, spill, scheme, verdicts.collisions, empty)
+    segments = [fingerprints.rescan(input, spill, scheme, verdicts.collisions, empty)]
   }
 }

@@ -19,7 +19,7 @@ fn tiny_plan(fingerprint_bits: FingerprintBits) -> Plan {
   Plan {
     fingerprint_bits,
     partition_bits: 1,
-    segment_size: 7,
+    segment_count: 3,
     chunk_size: 5,
     block_size: 24,
     table_slots: 3,
@@ -51,9 +51,9 @@ test "it matches the plain version on shuffled repeats, under any plan" (seed: u
   plan = Plan {
     fingerprint_bits: [3, 6, 48][rng.below(3)],
     partition_bits: rng.below(4),
-    segment_size: 8 + rng.below(2000),
+    segment_count: 1 + rng.below(6),
     chunk_size: 8 + rng.below(700),
-    block_size: 17 + rng.below(50),
+    block_size: 24 + rng.below(50),
     table_slots: 2 + rng.below(20),
     batch: BatchLimits { count: 1 + rng.below(40), span: rng.below(3000) },
     output_block_size: 1 + rng.below(2000),
@@ -75,9 +75,10 @@ test "records that collide with an earlier one still lose their own repeats" {
 
 test "long records spill a few bytes each, and not their contents" {
   contents = List.filled_by(300, i => "{(i % 200).zero_pad(999)}\n").join("")
+
+  // As in a real plan, 40 bits are left to spill once the partition has been chosen.
   plan = Plan {
-    ..tiny_plan(48),
-    segment_size: 8192,
+    ..tiny_plan(41),
     chunk_size: 4096,
     block_size: 128,
     table_slots: each(20, 1000),

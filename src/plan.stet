@@ -7,7 +7,7 @@ import ./verify { BatchLimits }
 pub data Plan {
   fingerprint_bits: FingerprintBits,
   partition_bits: PartitionBits,
-  segment_size: ChunkSize,
+  segment_count: Size,
   chunk_size: ChunkSize,
   block_size: Size,
   table_slots: SlotCount,
@@ -22,9 +22,8 @@ pub const memory_per_core = 16 << 20
 pub type Budget = Size where it >= memory_per_core
 
 // The most that each item can cost a core, with its share of the results that are waiting to be
-// spilled. In a segment, each byte can be a record.
-const memory_per_segment_byte = 32
-const memory_per_slot = 16
+// spilled.
+const memory_per_slot = 32
 const memory_per_suspect = 160
 
 // The cores share half of the budget. The rest is for the two blocks that each partition holds
@@ -37,9 +36,9 @@ pub fn Plan.within_memory(budget: Budget, core_count: Size) -> Plan {
     // Among a billion different records, about 1,800 pairs collide.
     fingerprint_bits: 48,
     partition_bits: 8,
-    segment_size: min(share / memory_per_segment_byte, 1 << 20),
+    segment_count: core_count,
     chunk_size: 128 << 10,
-    block_size: if budget < 128 << 20 { 8 << 10 } else { 32 << 10 },
+    block_size: 8 << 10,
     table_slots: share / memory_per_slot,
     batch: BatchLimits { count: share / 2 / memory_per_suspect, span: share / 2 },
     output_block_size: 512 << 10,

@@ -1,12 +1,19 @@
-// A run is a stream of entries in rising order of position, and is all that's ever spilled. Each
-// entry is stored as:
+// A run is a stream of entries in rising order of position, and is all that's ever spilled. An
+// entry is one word of 8 bytes, lowest byte first:
 //
-//   1 byte        the sizes of the next two fields, in its low and high four bits
-//   0 to 8 bytes  its position, less that of the entry before it, lowest byte first
-//   0 to 8 bytes  its value, lowest byte first
+//   low 24 bits   its gap, which is its position less that of the entry before it
+//   high 40 bits  its value
+//
+// If either doesn't fit, that word is all ones, and the gap and the value follow as a word each.
+import hint
 import ./spill { Block, Spill }
 
-pub const max_entry_size = 17
+pub const max_entry_size = 24
+
+const gap_bits = 24
+const gap_mask: u64 = (1 << gap_bits) - 1
+const value_limit = 1 << (64 - gap_bits)
+const escape = u64.max_value()
 
 // Where a record starts, and one fact about it. Each pass says what its values mean.
 pub data Entry { position: Size, value: Size }
@@ -25,42 +32,36 @@ pub fn Run.new() -> Run { Run {} }
 pub inline fn Run.push(edit self, spill: Spill, entry: Entry) {
   require entry.position > @last_position or @count == 0
 
-  if @tail.size + max_entry_size > spill.block_size { @store_tail(spill) }
-  encode(edit @tail, entry.position - @last_position, entry.value)
+  gap = entry.position - @last_position
+  if gap < gap_mask and entry.value < value_limit {
+    if @tail.size + 8 > spill.block_size { @store_tail(spill) }
+    @tail.put_le64((u64(entry.value) << gap_bits) | u64(gap))
+    @tail.prefetch(@tail.size + 64)  // Hundreds of runs are written in turn.
+  } else {
+    @push_escaped(spill, gap, entry.value)
+  }
+
   @last_position = entry.position
   @count += 1
 }
 
+fn Run.push_escaped(edit self, spill: Spill, gap: Size, value: Size) {
+  hint.no_inline()
+  if @tail.size + max_entry_size > spill.block_size { @store_tail(spill) }
+  for word in [escape, u64(gap), u64(value)] { @tail.put_le64(word) }
+}
+
 fn Run.store_tail(edit self, spill: Spill) {
+  hint.no_inline()
   @blocks.push(spill.store(@tail))
   @tail.clear()
 }
 
-// Each field is written as a whole word and then cut to size, which needs no branch.
-inline fn encode(edit bytes: List<u8>, gap: Size, value: Size) {
-  (start, gap_size, value_size) = (bytes.size, byte_width(gap), byte_width(value))
-  bytes.push(u8(gap_size + 16 * value_size))
-  bytes.put_le64(u64(gap))
-  bytes.truncate(start + 1 + gap_size)
-  bytes.put_le64(u64(value))
-  bytes.truncate(start + 1 + gap_size + value_size)
-}
-
-inline fn byte_width(number: Size) -> Size { (u64(number).bit_width() + 7) / 8 }
-
-// Returns the gap and the value at `at`, and moves `at` past them.
-inline fn decode(bytes: [u8], edit at: Size) -> (Size, Size) {
-  (start, gap_size, value_size) = (at + 1, Int(bytes[at] % 16), Int(bytes[at] / 16))
-  at = start + gap_size + value_size
-  (field(bytes, start, gap_size), field(bytes, start + gap_size, value_size))
-}
-
-inline fn field(bytes: [u8], at: Size, size: Size) -> Size {
-  if size < 8 and at + 8 <= bytes.size {
-    Int(bytes.load_le64(at) & ((u64(1) << (8 * size)) - 1))
-  } else {
-    Int(bytes[at..at + size].load_le64_padded())
-  }
+// Returns the gap and the value at `at`, and where the next entry is.
+inline fn decode(bytes: [u8], at: Size) -> (Size, Size, Size) {
+  word = bytes.load_le64(at)
+  if word != escape { return (Int(word & gap_mask), Int(word >> gap_bits), at + 8) }
+  (Int(bytes.load_le64(at + 8)), Int(bytes.load_le64(at + 16)), at + max_entry_size)
 }
 
 pub type Reader {
@@ -77,13 +78,47 @@ pub fn Run.into_reader(take self) -> Reader {
 
 pub inline fn Reader.next(edit self, spill: Spill) -> Entry? {
   if @at == @bytes.size and not @refill(spill) { return none }
-  (gap, value) = decode(@bytes, edit @at)
-  @position += gap
+  (gap, value, next) = decode(@bytes, @at)
+  (@position, @at) = (@position + gap, next)
   Entry { position: @position, value }
+}
+
+// Replaces `entries` with the next block's, or returns false at the end of the run.
+pub fn Reader.next_block(edit self, spill: Spill, edit entries: List<Entry>) -> Bool {
+  if @at == @bytes.size and not @refill(spill) { return false }
+  entries.clear()
+  var position = @position, at = @at
+  while at < @bytes.size {
+    (gap, value, next) = decode(@bytes, at)
+    (position, at) = (position + gap, next)
+    entries.push(Entry { position, value })
+  }
+
+  (@position, @at) = (position, at)
+  true
+}
+
+// Reads the entries whose positions are below `end`, and passes each to `visit`.
+pub inline fn Reader.each_below<E>(edit self, spill: Spill, end: Int, visit: fn(Entry) fails E) {
+  var position = @position, at = @at
+  loop {
+    if at == @bytes.size {
+      at = 0
+      if not @refill(spill) { break }
+    }
+
+    (gap, value, next) = decode(@bytes, at)
+    if position + gap >= end { break }
+    (position, at) = (position + gap, next)
+    visit(Entry { position, value })
+  }
+
+  (@position, @at) = (position, at)
 }
 
 // Returns false at the end of the run.
 fn Reader.refill(edit self, spill: Spill) -> Bool {
+  hint.no_inline()
   @bytes = if @blocks_left.pop() is some(block) { spill.withdraw(block) } else { @tail.take() }
   @at = 0
   not @bytes.is_empty()

@@ -8,10 +8,24 @@ test "the format, worked by hand" {
   entries = [
     Entry { position: 0, value: 0 },
     Entry { position: 5, value: 0x1234 },
-    Entry { position: 261, value: 7 },
+    Entry { position: 261, value: 1 << 40 },
   ]
 
-  expect run_of(Spill.create(".", 64), entries).tail == [0x00, 0x21, 5, 0x34, 0x12, 0x12, 0, 1, 7]
+  words: List<u64> = [0, 0x1234_000005, 0xffff_ffff_ffff_ffff, 256, 1 << 40]
+  expect run_of(Spill.create(".", 64), entries).tail == words.flat_map(w => w.le_bytes().list())
+}
+
+test "a run can be read up to one position after another" (gaps: List<u32>, step: u32) {
+  spill = Spill.create(".", 24)
+  entries =
+    List.filled_by(gaps.size, i => Entry { position: i + gaps[..i].sum(gap => Int(gap)), value: i })
+  var reader = run_of(spill, entries).into_reader(), start = 0
+  for end in [0, Int(step), Int(step) + 1, 3 * Int(step) + 1, 1 << 56] {
+    var found = List<Entry>()
+    reader.each_below(spill, end, entry => found.push(entry))
+    expect found == entries.filter(entry => start <= entry.position < end)
+    start = end
+  }
 }
 
 test "a run reads back, across any number of blocks" (values: Map<Size, Size>, extra: u8) {

@@ -15,7 +15,7 @@ fn expect_plain_suspects(fingerprints: [Size], bits: PartitionBits, max_slots: S
     }
   }
 
-  found = partitions.into_runs().map(partition => find(spill, partition, max_slots))
+  found = partitions.into_runs().map(partition => find(spill, [partition], max_slots))
   expect entries_of(spill, merge_into_run(spill, found)) == expected
 }
 
