@@ -1,12 +1,11 @@
 // Fingerprints records, and spills each fingerprint with its record's position.
 import cores
-import masks
-import sha256
 import ./hashing { HashKey, HashState, hash_block, initial_state }
 import ./input { Input, Window }
-import ./runs { Entry, Run }
+import ./runs { Entry }
 import ./spill { Spill }
 import ./suspects { PartitionBits, Partitions }
+import ./terminators { Terminators }
 
 pub type FingerprintBits = Int where 0 <= it <= 56
 
@@ -39,7 +38,10 @@ fn scan_segment(
   limit: Size,
 ) -> Partitions {
   end = min(limit, input.size)
-  var window = Window(), ends = List<u32>(), entries = List<Entry>(), partitions = Partitions(bits)
+  var window = Window()
+  var ends = Terminators()
+  var entries = List<Entry>()
+  var partitions = Partitions(bits)
   position = first_record(input, edit window, start, end) else return partitions
   key = HashKey(scheme.seed)
   var record = OpenRecord { position, hashed_to: position, state: initial_state }
@@ -47,8 +49,8 @@ fn scan_segment(
     window.load(input, record.hashed_to, max(input.chunk_size, hash_block))
     window.pad(hash_block)
     size = window.bytes_from(record.hashed_to).size
-    count = find_terminators(window.padded(), size, input.terminator, edit ends)
-    hash_records(key, scheme, window.padded(), size, ends[..count], edit record, edit entries)
+    ends.find(window.padded(), size, input.terminator)
+    hash_records(key, scheme, window.padded(), size, ends.offsets(), edit record, edit entries)
     for entry in entries {
       if entry.position < end { partitions.add(spill, entry) }
     }
@@ -76,32 +78,6 @@ fn first_record(input: Input, edit window: Window, start: Size, end: Size) -> Si
 // The record that the next read begins in. Its whole blocks before that read are in `state`.
 data OpenRecord { position: Size, hashed_to: Size, state: HashState }
 
-// Finds the terminators in the first `size` of `bytes`, which are padded. It puts their offsets at
-// the start of `ends`, and returns how many there are.
-simd fn find_terminators(bytes: [u8], size: Size, terminator: u8, edit ends: List<u32>) -> Size {
-  ends.grow_to(bytes.size, 0)
-  edit offsets = ends[..]
-  var count: Size = 0
-  for at in 0..size by 64 {
-    row = bytes[at..at + 64]
-    var found = masks.bitmask_x64(k => row[k] == terminator)
-    in_row = found.count_ones()
-
-    // Whether a row has one terminator or none can't be predicted, so one is always stored.
-    offsets[count] = u32(at + masks.first_set_bit(found))
-    if in_row > 1 {
-      for index in 1..in_row {
-        found = masks.clear_first_set_bit(found)
-        offsets[count + index] = u32(at + masks.first_set_bit(found))
-      }
-    }
-
-    count += in_row
-  }
-
-  offsets[..count].partition_point(offset => offset < size)
-}
-
 // Adds an entry for each record that ends in one read, and moves `record` on to the one that's
 // left.
 simd fn hash_records(
@@ -124,24 +100,4 @@ simd fn hash_records(
 
   hashed_to = start + size - (size - at) % hash_block
   record = OpenRecord { position, hashed_to, state: key.absorb(state, bytes[at..size]) }
-}
-
-// Adds the records that `collisions` lists to `partitions`, with new fingerprints. The cost of
-// SHA-256 doesn't matter, since collisions are rare.
-pub fn rescan(
-  input: Input,
-  spill: Spill,
-  scheme: Scheme,
-  take collisions: Run,
-  take partitions: Partitions,
-) -> Partitions {
-  var reader = collisions.into_reader(), window = Window()
-  while reader.next(spill) is some(Entry { position, .. }) {
-    var hash = sha256.Sha256()
-    hash.add(scheme.seed.le_bytes())
-    window.each_piece(input, position, piece => hash.add(piece))
-    partitions.add(spill, Entry { position, value: scheme.shorten(hash.digest().load_le64(0)) })
-  }
-
-  partitions
 }

@@ -1,8 +1,9 @@
 import io
 import queue
 import ./hashing { HashKey, hash_block, initial_state }
-import ./input { ChunkSize, Input }
+import ./input { ChunkSize, Input, Window }
 import ./output { Message }
+import ./pieces { Piece, Span, Workspace }
 import ./runs { Entry, Run }
 import ./spill { Spill }
 
@@ -35,6 +36,15 @@ pub fn sent_bytes() -> List<u8> {
   }
 
   bytes
+}
+
+pub fn suspect_of(position: Size, original: Size) -> Entry {
+  Entry { position, value: position - original }
+}
+
+pub fn piece_of(input: Input, start: Size, end: Size, suspects: [Entry]) -> Piece {
+  var space = Workspace()
+  Piece.read(input, Span { start, end, suspects }, Window(), edit space)
 }
 
 pub fn run_of(spill: Spill, entries: [Entry]) -> Run {

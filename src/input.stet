@@ -2,7 +2,7 @@
 import io
 
 // The least that's worth asking the system for. A smaller read costs about as much.
-pub const small_read = 512
+const small_read = 2048
 
 pub type ChunkSize = Size where it > 0
 
@@ -90,8 +90,6 @@ pub fn Window.pad(edit self, count: Size) { @buffer.grow_to(@filled + count, 0) 
 // The bytes that were read, and then padding, so that vector code can read past their end.
 pub fn Window.padded(self) -> [u8] { @buffer }
 
-pub fn Window.prefetch(self, position: Size) { @buffer.prefetch(position - @start) }
-
 // Passes the record at `start` to `visit` in pieces, without its terminator.
 pub fn Window.each_piece(edit self, input: Input, start: Size, visit: fn([u8])) {
   var done: Size = 0
@@ -103,6 +101,13 @@ pub fn Window.each_piece(edit self, input: Input, start: Size, visit: fn([u8])) 
     if end < bytes.size { return }
     done += end
   }
+}
+
+// Returns the size of the record at `start`, with its terminator.
+pub fn Window.record_size(edit self, input: Input, start: Size) -> Size {
+  var size: Size = 1
+  @each_piece(input, start, bytes => { size += bytes.size })
+  size
 }
 
 // A record's length isn't known until it ends, so its reads start small, and then double.

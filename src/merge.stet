@@ -34,10 +34,6 @@ pub fn Merge.new(spill: Spill, take sources: List<Run>) -> Merge {
   merge
 }
 
-pub fn Merge.next_position(self) -> Size? {
-  if @keys[root] == ended { none } else { Int(@keys[root] >> @index_bits) }
-}
-
 pub inline fn Merge.next(edit self, spill: Spill) -> Entry? {
   if @keys[root] == ended { return none }
   index = Int(@keys[root] & ((u64(1) << @index_bits) - 1))

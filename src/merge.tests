@@ -13,15 +13,11 @@ test "entries that are dealt out to runs come back in order" (owners: List<u16>,
   expect entries_of(spill, merge_into_run(spill, dealt)) == entries
 }
 
-test "the next position can be seen without taking it" {
+test "runs may be empty, or far apart" {
   spill = Spill.create(".", 24)
   (near, far) = (Entry { position: 0, value: 9 }, Entry { position: 1 << 50, value: 8 })
   var merge = Merge(spill, [run_of(spill, [far]), Run(), run_of(spill, [near])])
-  for entry in [near, far] {
-    expect merge.next_position() == entry.position
-    expect merge.next(spill) == entry
-  }
-
-  expect merge.next_position() is none
-  expect Merge(spill, []).next_position() is none
+  for entry in [near, far] { expect merge.next(spill) == entry }
+  expect merge.next(spill) is none
+  expect merge_into_run(spill, []).count == 0
 }

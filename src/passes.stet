@@ -1,62 +1,72 @@
-// Runs the passes in order: fingerprint, find suspects, check their bytes, and copy.
+// Runs the passes in order: fingerprint, find suspects, and then check their bytes and copy.
 import cores
 import ./fingerprints { Scheme }
-import ./input { Input }
+import ./input { Input, Window }
+import ./pieces { Piece, Span, Spans, Workspace }
 import ./plan { Plan }
 import ./runs { Run }
 import ./spill { BlockPool, Blocks, Spill }
-import ./survivors
+import ./survivors { Copier }
 import ./suspects { Partitions }
-import ./verify
+import ./verify { Checked }
 
 pub data Summary {
-  records: Int = 0,
-  dropped: Int = 0,
-  collisions: Int = 0,  // the comparisons that found different bytes
-  temporary_bytes: Int = 0,
+  records: Int,
+  dropped: Int,
+  collisions: Int,  // the suspects that differed from their originals
+  temporary_bytes: Int,
 }
 
 // Sends the first copy of each record to the output. If it fails, discard what it has sent.
 pub fn keep_first(input: Input, temp_folder: Path, plan: Plan, seed: u64) -> Summary {
-  with Blocks = BlockPool() {
+  with Blocks = BlockPool(), Spares = SparePool {} {
     spill = Spill.create(temp_folder, plan.block_size)
-    var summary = Summary {}
-    drops = find_drops(input, spill, plan, seed, edit summary)
+    scheme = Scheme { seed, bits: plan.fingerprint_bits }
+    segments = fingerprints.scan(input, spill, scheme, plan.partition_bits, plan.segment_count)
+    records = segments.sum(Partitions.count)
+    found = suspects.find_all(spill, segments, plan.table_slots)
     input.check_unchanged()  // This early look saves printing what would have to be discarded.
-    survivors.write(input, spill, drops, plan.output_block_size)
+    copier = check_and_copy(input, spill, found, plan)
+    (dropped, collisions) = (copier.dropped, copier.collisions.count)
+    copier.finish()
     input.check_unchanged()
-    Summary { ..summary, temporary_bytes: spill.peak_bytes() }
+    Summary { records, dropped, collisions, temporary_bytes: spill.peak_bytes() }
   }
 }
 
-// Returns a run of drops for each round. There's a second round only if fingerprints collide.
-//
-// If a suspect differs from its original, so does every copy of it, since they all have the same
-// fingerprint. So such records can only repeat each other, and the next round takes just them. An
-// original is never among them, so each round has fewer records than the last.
-fn find_drops(
-  input: Input,
-  spill: Spill,
-  plan: Plan,
-  seed: u64,
-  edit summary: Summary,
-) -> List<Run> {
-  var scheme = Scheme { seed, bits: plan.fingerprint_bits }, drops = List<Run>()
-  var segments = fingerprints.scan(input, spill, scheme, plan.partition_bits, plan.segment_count)
-  summary.records = segments.sum(Partitions.count)
-  loop {
-    found = cores.map(
-      suspects.by_partition(segments),
-      runs => suspects.find(spill, runs, plan.table_slots),
-    )
-    verdicts = verify.check(input, spill, found, plan.batch)
-    summary.dropped += verdicts.dropped_records
-    summary.collisions += verdicts.collisions.count
-    drops.push(verdicts.drops)
-    if verdicts.collisions.count == 0 { return drops }
+// The copy follows close behind the check, so it uses the bytes that were read for that.
+fn check_and_copy(input: Input, spill: Spill, take found: List<Run>, plan: Plan) -> Copier {
+  (copier, _) = cores.fold_stream(
+    Spans(found),
+    (edit spans) => spans.next(input, spill, plan.piece_bits),
+    :in_order,
+    Copier(plan.output_block_size),
+    span => check_span(input, span),
+    (edit copying, take piece) => {
+      copying.add(input, piece)
+      Spares.return_window(piece.window)
+    },
+  )
 
-    scheme.seed = scheme.seed +% 1
-    empty = Partitions(plan.partition_bits)
-    segments = [fingerprints.rescan(input, spill, scheme, verdicts.collisions, empty)]
-  }
+  copier
 }
+
+fn check_span(input: Input, span: Span) -> Checked {
+  var scratch = Spares.take_scratch()
+  piece = Piece.read(input, span, Spares.take_window(), edit scratch.workspace)
+  checked = verify.check(input, piece, edit scratch.originals)
+  Spares.return_scratch(scratch)
+  checked
+}
+
+data Scratch { workspace: Workspace = Workspace(), originals: Window = Window() }
+
+// Buffers that are used again, since a new one has to be cleared, and is cold.
+locked type SparePool { windows: List<Window> = [], scratches: List<Scratch> = [] }
+
+fn SparePool.take_window(edit self) -> Window { @windows.pop() else Window() }
+fn SparePool.return_window(edit self, take window: Window) { @windows.push(window) }
+fn SparePool.take_scratch(edit self) -> Scratch { @scratches.pop() else Scratch {} }
+fn SparePool.return_scratch(edit self, take scratch: Scratch) { @scratches.push(scratch) }
+
+locked port Spares = SparePool { take_window, return_window, take_scratch, return_scratch }

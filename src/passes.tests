@@ -4,7 +4,6 @@ import system { FakeDisk }
 import ./fingerprints { FingerprintBits }
 import ./helpers { Letter, input_of, plain_keep_first, roomy_outbox, sent_bytes, spell }
 import ./output { Outbox }
-import ./verify { BatchLimits }
 
 with Outbox = roomy_outbox(), Fs, Disk, FileInfo, FileControl = FakeDisk.new()
 
@@ -14,7 +13,7 @@ fn run_passes(contents: [u8], plan: Plan, seed: u64 = 0) -> (List<u8>, Summary) 
   (sent_bytes(), summary)
 }
 
-// So small that a few records cross chunks, fill blocks, overflow tables and end batches.
+// So small that a few records cross chunks, fill blocks, overflow tables and cross pieces.
 fn tiny_plan(fingerprint_bits: FingerprintBits) -> Plan {
   Plan {
     fingerprint_bits,
@@ -23,7 +22,7 @@ fn tiny_plan(fingerprint_bits: FingerprintBits) -> Plan {
     chunk_size: 5,
     block_size: 24,
     table_slots: 3,
-    batch: BatchLimits { count: 3, span: 12 },
+    piece_bits: 3,
     output_block_size: 4,
     sync_every: 8,
   }
@@ -55,7 +54,7 @@ test "it matches the plain version on shuffled repeats, under any plan" (seed: u
     chunk_size: 8 + rng.below(700),
     block_size: 24 + rng.below(50),
     table_slots: 2 + rng.below(20),
-    batch: BatchLimits { count: 1 + rng.below(40), span: rng.below(3000) },
+    piece_bits: 3 + rng.below(10),
     output_block_size: 1 + rng.below(2000),
     sync_every: 0,
   }
@@ -69,8 +68,8 @@ test "records that collide with an earlier one still lose their own repeats" {
   (output, summary) = run_passes("a\nb\nc\nb\na\nc", tiny_plan(0))
   expect output == "a\nb\nc\n".bytes
 
-  // Four differ from a, and then two differ from b.
-  expect summary.collisions == 6
+  // Each differs from the one before it.
+  expect summary.collisions == 5
 }
 
 test "long records spill a few bytes each, and not their contents" {
@@ -82,6 +81,7 @@ test "long records spill a few bytes each, and not their contents" {
     chunk_size: 4096,
     block_size: 128,
     table_slots: each(20, 1000),
+    piece_bits: 13,
     output_block_size: 4096,
   }
 

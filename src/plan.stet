@@ -1,8 +1,8 @@
 // The sizes that the passes work in. No plan changes the output.
 import ./fingerprints { FingerprintBits }
 import ./input { ChunkSize }
+import ./pieces { PieceBits }
 import ./suspects { PartitionBits, SlotCount }
-import ./verify { BatchLimits }
 
 pub data Plan {
   fingerprint_bits: FingerprintBits,
@@ -11,7 +11,7 @@ pub data Plan {
   chunk_size: ChunkSize,
   block_size: Size,
   table_slots: SlotCount,
-  batch: BatchLimits,
+  piece_bits: PieceBits,
   output_block_size: ChunkSize,
   sync_every: Size,
 }
@@ -22,9 +22,9 @@ pub const memory_per_core = 16 << 20
 pub type Budget = Size where it >= memory_per_core
 
 // The most that each item can cost a core, with its share of the results that are waiting to be
-// spilled.
+// copied. In a piece, each byte can be a suspect.
 const memory_per_slot = 32
-const memory_per_suspect = 160
+const memory_per_piece_byte = 64
 
 // The cores share half of the budget. The rest is for the two blocks that each partition holds
 // while they're merged, and for memory that has been freed but not yet returned to the system.
@@ -40,7 +40,7 @@ pub fn Plan.within_memory(budget: Budget, core_count: Size) -> Plan {
     chunk_size: 128 << 10,
     block_size: 8 << 10,
     table_slots: share / memory_per_slot,
-    batch: BatchLimits { count: share / 2 / memory_per_suspect, span: share / 2 },
+    piece_bits: min(u64(share / memory_per_piece_byte).bit_width() - 1, 19),
     output_block_size: 512 << 10,
     sync_every: 16 << 20,
   }

@@ -1,39 +1,65 @@
 // The last pass: a sequential copy of everything that isn't dropped.
-import ./input { ChunkSize, Input, Window }
-import ./merge { Merge }
+import ./collisions { Collisions }
+import ./input { ChunkSize, Input }
 import ./output
-import ./runs { Run }
-import ./spill { Spill }
+import ./runs { Entry }
+import ./verify { Checked }
 
-// Sends the input to the output, less the stretches in `drops`, whose values are their sizes.
-pub fn write(input: Input, spill: Spill, take drops: List<Run>, block_size: ChunkSize) {
-  var rising = Merge(spill, drops), window = Window(), position: Size = 0
-  var blocks = BlockSender { block_size }
-  while rising.next(spill) is some(drop) {
+// Takes the pieces in position order, so that their drops make one rising stream.
+pub type Copier {
+  position: Size = 0,  // all that's before this has been copied or dropped
+  pub readonly dropped: Int = 0,
+  pub readonly collisions: Collisions = Collisions(),
+  blocks: BlockSender,
+}
+
+pub fn Copier.new(block_size: ChunkSize) -> Copier { Copier { blocks: BlockSender { block_size } } }
+
+pub fn Copier.add(edit self, input: Input, piece: Checked) {
+  first_copies = @collisions.first_copies(input, piece.mismatches)
+  @dropped += piece.suspect_count - first_copies.size
+  if first_copies.is_empty() {
+    @copy_past(input, piece, piece.suspects)
+  } else {
+    @copy_past(input, piece, without(piece.suspects, first_copies))
+  }
+}
+
+pub fn Copier.finish(take self) { @blocks.finish() }
+
+fn Copier.copy_past(edit self, input: Input, piece: Checked, drops: [Entry]) {
+  bytes = piece.window.bytes_from(piece.start)
+  var position = @position
+  for drop in drops {
     // Drops are whole records, so they overlap only if the records moved between two reads.
     if drop.position < position { fail input.changed_error() }
-    write_range(input, edit window, position, drop.position, edit blocks)
+    @blocks.add(bytes[position - piece.start..drop.position - piece.start])
     position = drop.position + drop.value
   }
 
-  write_range(input, edit window, position, input.size, edit blocks)
-  blocks.finish()
+  if position < piece.end { @blocks.add(bytes[position - piece.start..]) }
+  @position = max(position, piece.end)
 }
 
-fn write_range(
-  input: Input,
-  edit window: Window,
-  start: Size,
-  end: Size,
-  edit blocks: BlockSender,
-) {
-  var position = start
-  while position < end {
-    window.reach(input, position, input.chunk_size)
-    bytes = window.bytes_from(position).first_items(end - position)
-    blocks.add(bytes)
-    position += bytes.size
+// Cuts `holes` out of `extents`. Both are in position order, and each hole is inside an extent.
+fn without(extents: [Entry], holes: [Entry]) -> List<Entry> {
+  var left = List<Entry>(), next: Size = 0
+  for extent in extents {
+    var start = extent.position
+    end = extent.position + extent.value
+    while holes.get(next) is some(hole) and hole.position < end {
+      if start < hole.position {
+        left.push(Entry { position: start, value: hole.position - start })
+      }
+
+      start = hole.position + hole.value
+      next += 1
+    }
+
+    if start < end { left.push(Entry { position: start, value: end - start }) }
   }
+
+  left
 }
 
 // Gathers the output into whole blocks, since the system writes fastest at round offsets.

@@ -1,31 +1,46 @@
 import io
 import system { FakeDisk }
-import ./helpers { input_of, roomy_outbox, run_of, sent_bytes }
+import ./helpers { input_of, piece_of, roomy_outbox, sent_bytes }
 import ./output { Outbox }
-import ./runs { Entry }
-import ./spill { BlockPool, Blocks }
 
-with Outbox = roomy_outbox(), Blocks = BlockPool(), Fs, Disk, FileInfo, FileControl = FakeDisk.new()
+with Outbox = roomy_outbox(), Fs, Disk, FileInfo, FileControl = FakeDisk.new()
 
-// Each drop is a position and a size, and gets a run of its own.
-fn without(input: Input, drops: [(Size, Size)]) -> Text {
-  spill = Spill.create(".", 24)
-  sources = drops.map(((position, value)) => run_of(spill, [Entry { position, value }]))
-  write(input, spill, sources, 3)
+// Each drop is a position and a size. The input is given in pieces of its chunk size.
+fn copied(input: Input, drops: [(Size, Size)]) -> Text {
+  var copier = Copier(3)
+  for start in 0..input.size by input.chunk_size {
+    end = min(start + input.chunk_size, input.size)
+    suspects = extents_of(drops).filter(drop => start <= drop.position < end)
+    window = piece_of(input, start, end, []).window
+    copier.add(input, Checked { start, end, window, suspect_count: 0, suspects, mismatches: [] })
+  }
+
+  copier.finish()
   sent_bytes().into_text_lossy()
+}
+
+fn extents_of(pairs: [(Size, Size)]) -> List<Entry> {
+  pairs.map(((position, value)) => Entry { position, value })
 }
 
 test "everything but the drops is copied, in order" {
   input = input_of("a\nbb\nccc\nd", each(1..12))
-  expect without(input, []) == "a\nbb\nccc\nd"
-  expect without(input, [(2, 3)]) == "a\nccc\nd"
-  expect without(input, [(5, 4), (2, 3)]) == "a\nd"
-  expect without(input, [(9, 2), (2, 3)]) == "a\nccc\n"
+  expect copied(input, []) == "a\nbb\nccc\nd"
+  expect copied(input, [(2, 3)]) == "a\nccc\nd"
+  expect copied(input, [(2, 3), (5, 4)]) == "a\nd"
+  expect copied(input, [(2, 3), (9, 2)]) == "a\nccc\n"
 }
 
 test "drops that overlap mean that the file changed" {
-  expect without(input_of("a\nbb\nccc\n", 4), [(2, 4), (5, 4)]) fails io.Error {
+  expect copied(input_of("a\nbb\nccc\n", 4), [(2, 4), (5, 4)]) fails io.Error {
     reason: :changed,
     ..,
   }
+}
+
+test "a hole can be at either end of an extent, in its middle, or all of it" {
+  expect without(
+    extents_of([(0, 9), (10, 2), (20, 1)]),
+    extents_of([(0, 1), (4, 2), (8, 1), (10, 2)]),
+  ) == extents_of([(1, 3), (6, 2), (20, 1)])
 }

@@ -1,4 +1,5 @@
 // Finds the suspects: the records whose fingerprint an earlier record has too.
+import cores
 import ./merge { merge_into_run }
 import ./runs { Entry, Run }
 import ./spill { Spill }
@@ -29,8 +30,22 @@ pub fn Partitions.count(self) -> Int { @runs.sum(run => run.count) }
 
 pub fn Partitions.into_runs(take self) -> List<Run> { @runs }
 
+// Returns a run of suspects for each partition, which it finds on all cores.
+pub fn find_all(spill: Spill, take segments: List<Partitions>, max_slots: SlotCount) -> List<Run> {
+  (found, _) = cores.fold_stream(
+    by_partition(segments),
+    (edit left) => left.pop(),
+    :any_order,
+    List<Run>(),
+    (take partition) => find(spill, partition, max_slots),
+    (edit all, take run) => all.push(run),
+  )
+
+  found
+}
+
 // Regroups the segments' runs, so that there's a list of them for each partition.
-pub fn by_partition(take segments: List<Partitions>) -> List<List<Run>> {
+fn by_partition(take segments: List<Partitions>) -> List<List<Run>> {
   var partitions = List<List<Run>>()
   for segment in take segments {
     partitions.grow_to(segment.runs.size, [])
@@ -45,7 +60,8 @@ fn split(fingerprint: Size, bits: PartitionBits) -> (Size, Size) {
 }
 
 // Returns a partition's suspects. The value of each is the distance back to its original, which is
-// the first record with its fingerprint. The partition is in position order, so nothing is sorted.
+// the latest earlier record with its fingerprint. That's nearer than the first, so originals are
+// closer together. The partition's runs are in position order, so nothing is sorted.
 pub fn find(spill: Spill, take partition: List<Run>, max_slots: SlotCount) -> Run {
   var overflow = Partitions(overflow_bits)
   found = sift(spill, partition, max_slots, edit overflow)
@@ -80,7 +96,7 @@ fn sift(
   found
 }
 
-// A hash table of the first position of each fingerprint, with linear probing.
+// A hash table of the latest position of each fingerprint, with linear probing.
 type Originals { slots: List<Slot>, used: Size = 0 }
 
 // The key is one more than the fingerprint, or 0 in an empty slot.
@@ -139,7 +155,7 @@ fn Originals.sift_block<E>(
     }
 
     suspects[count] = Entry { position: entry.position, value: entry.position - slot.position }
-    slot = Slot { key, position: if is_new { entry.position } else { slot.position } }
+    slot = Slot { key, position: entry.position }
     (used, count) = (used + Int(is_new), count + Int(not is_new))
   }
 

@@ -10,8 +10,8 @@ fn expect_plain_suspects(fingerprints: [Size], bits: PartitionBits, max_slots: S
   var partitions = Partitions(bits), expected = List<Entry>()
   for position, fingerprint in fingerprints {
     partitions.add(spill, Entry { position, value: fingerprint })
-    if fingerprints[..position].find(fingerprint) is some(first) {
-      expected.push(Entry { position, value: position - first })
+    if fingerprints[..position].find_last(fingerprint) is some(latest) {
+      expected.push(Entry { position, value: position - latest })
     }
   }
 
@@ -19,7 +19,10 @@ fn expect_plain_suspects(fingerprints: [Size], bits: PartitionBits, max_slots: S
   expect entries_of(spill, merge_into_run(spill, found)) == expected
 }
 
-test "each repeated fingerprint leads back to its first" (prints: List<Size>, bits: PartitionBits) {
+test "each repeated fingerprint leads back to its latest" (
+  prints: List<Size>,
+  bits: PartitionBits,
+) {
   expect_plain_suspects(prints + prints.reversed(), bits, each(2, 5, 1000))
 }
 

@@ -1,55 +1,48 @@
 import system { FakeDisk }
-import ./helpers { entries_of, input_of, run_of }
-import ./spill { BlockPool, Blocks }
+import ./collisions { Collisions }
+import ./helpers { input_of, piece_of, suspect_of }
 
-with Blocks = BlockPool(), Fs, Disk, FileInfo, FileControl = FakeDisk.new()
+with Fs, Disk, FileInfo, FileControl = FakeDisk.new()
 
-fn suspect_of(position: Size, original: Size) -> Entry {
-  Entry { position, value: position - original }
+fn check_range(input: Input, start: Size, end: Size, suspects: [Entry]) -> Checked {
+  var originals = Window()
+  check(input, piece_of(input, start, end, suspects), edit originals)
 }
 
-test "only the suspects with identical bytes are dropped, however they're batched" {
-  spill = Spill.create(".", 24)
+test "only the suspects with identical bytes pass, however the input is cut" {
   input = input_of("aa\nbb\nbb\nab\naa\nb\naa", each(1, 4, 100))
-  suspects = [
-    run_of(spill, [suspect_of(6, 3), suspect_of(15, 3)]),
-    run_of(spill, [suspect_of(9, 0), suspect_of(12, 0), suspect_of(17, 0)]),
-  ]
+  suspects = [(6, 3), (9, 0), (12, 0), (15, 3), (17, 0)].map(((at, to)) => suspect_of(at, to))
+  size = each(1, 2, 5, 9, 99)
+  var covered = List<Int>(), mismatches = List<Mismatch>()
+  for start in 0..input.size by size {
+    end = min(start + size, input.size)
+    checked = check_range(input, start, end, suspects.filter(s => start <= s.position < end))
+    for extent in checked.suspects {
+      for offset in 0..extent.value { covered.push(extent.position + offset) }
+    }
 
-  verdicts = check(input, spill, suspects, BatchLimits { count: each(1, 2, 9), span: each(0, 99) })
-  expect entries_of(spill, verdicts.drops)
-    == [6, 12, 17].map(at => Entry { position: at, value: 3 })
-  expect verdicts.dropped_records == 3
-  expect entries_of(spill, verdicts.collisions).map(entry => entry.position) == [9, 15]
+    mismatches.extend(checked.mismatches)
+  }
+
+  expect covered == List.filled_by(14, offset => 6 + offset)
+  var collisions = Collisions()
+  expect collisions.first_copies(input, mismatches)
+    == [Entry { position: 9, value: 3 }, Entry { position: 15, value: 2 }]
 }
 
 test "an overlap takes two reads, and is dropped as one stretch" {
-  spill = Spill.create(".", 4096)
   export = List.filled_by(100, i => "{i.zero_pad(9)}\n").join("")
-  input = input_of(export + export, 4096)
-  suspects = run_of(spill, List.filled_by(100, i => suspect_of(1000 + 10 * i, 10 * i)))
-  verdicts = check(input, spill, [suspects], BatchLimits { count: 100, span: 1000 })
-  expect entries_of(spill, verdicts.drops) == [Entry { position: 1000, value: 1000 }]
-  expect verdicts.dropped_records == 100
+  suspects = List.filled_by(100, i => suspect_of(1000 + 10 * i, 10 * i))
+  checked = check_range(input_of(export + export, 4096), 1000, 2000, suspects)
+  expect checked.suspects == [Entry { position: 1000, value: 1000 }]
+  expect checked.mismatches == []
   expect Disk.read_at_yielding.calls.size == 2
 }
 
-test "reads stay large after an original crosses the end of one" {
-  spill = Spill.create(".", 4096)
+test "originals that are close together share a read, and others have one each" {
+  (step, reads) = each((2, 1), (50, 2))
   export = List.filled_by(100, i => "{i.zero_pad(999)}\n").join("")
-  input = input_of(export + export, 10_500)
-  suspects = run_of(spill, List.filled_by(100, i => suspect_of(100_000 + 1000 * i, 1000 * i)))
-  verdicts = check(input, spill, [suspects], BatchLimits { count: 100, span: 100_000 })
-  expect verdicts.dropped_records == 100
-
-  // One for the suspects, one for every ten originals, and two to finish the last pair, whose size
-  // isn't known beforehand.
-  expect Disk.read_at_yielding.calls.size == 13
-}
-
-test "a read covers the originals that are close together, up to a limit" {
-  suspects = [0, 50, 9000].map(original => Suspect { position: 10_000, original, size_hint: 10 })
-  expect read_size(suspects, 1 << 20) == 60
-  expect read_size(suspects, 55) == 55
-  expect read_size(suspects[2..], 55) == 10
+  suspects = List.filled_by(100 / step, i => suspect_of(100_000 + 1000 * step * i, 1000 * step * i))
+  expect check_range(input_of(export + export, 4096), 100_000, 200_000, suspects).mismatches == []
+  expect Disk.read_at_yielding.calls.size == 1 + reads
 }

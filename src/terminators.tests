@@ -1,0 +1,24 @@
+import ./helpers { Letter, spell }
+
+fn expect_plain_search(edit terminators: Terminators, bytes: [u8]) {
+  terminators.find(concat([bytes, "\n".repeat(row_size)]), bytes.size, '\n')
+  var expected = List<u32>()
+  for offset, byte in bytes {
+    expect terminators.count_before(offset) == expected.size
+    if byte == '\n' { expected.push(u32(offset)) }
+  }
+
+  expect terminators.offsets() == expected
+}
+
+test "each terminator is found, whatever was searched before" (texts: List<List<Letter>>) {
+  var terminators = Terminators()
+  for letters in texts { expect_plain_search(edit terminators, spell(letters)) }
+}
+
+test "a buffer may be all terminators, or have one in many rows" {
+  var terminators = Terminators()
+  line = "x".repeat(each(0, 1, 63, 64, 5000)) + "\n"
+  size = each(stride - 1, stride, 2 * stride + 1)
+  expect_plain_search(edit terminators, line.repeat(size / line.size + 1).bytes[..size])
+}
