@@ -46,8 +46,7 @@ fn scan_segment(
   key = HashKey(scheme.seed)
   var record = OpenRecord { position, hashed_to: position, state: initial_state }
   while record.position < end {
-    window.load(input, record.hashed_to, max(input.chunk_size, hash_block))
-    window.pad(hash_block)
+    window.load_padded(input, record.hashed_to, max(input.chunk_size, hash_block), hash_block)
     size = window.bytes_from(record.hashed_to).size
     ends.find(window.padded(), size, input.terminator)
     hash_records(key, scheme, window.padded(), size, ends.offsets(), edit record, edit entries)

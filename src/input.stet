@@ -84,8 +84,11 @@ pub fn Window.bytes_from(self, position: Size) -> [u8] {
   @buffer[position - @start..@filled]
 }
 
-// Makes sure that `padded` has at least `count` bytes after those that were read.
-pub fn Window.pad(edit self, count: Size) { @buffer.grow_to(@filled + count, 0) }
+// Like `load`, and makes sure that `padded` has at least `padding` bytes after those that are read.
+pub fn Window.load_padded(edit self, input: Input, position: Size, wanted: Int, padding: Size) {
+  @buffer.grow_to(min(wanted, input.size + 1 - position) + padding, 0)
+  @load(input, position, wanted)
+}
 
 // The bytes that were read, and then padding, so that vector code can read past their end.
 pub fn Window.padded(self) -> [u8] { @buffer }

@@ -1,14 +1,15 @@
 // Runs the passes in order: fingerprint, find suspects, and then check their bytes and copy.
 import cores
+import ./batches { Job, Layout, Schedule }
 import ./fingerprints { Scheme }
 import ./input { Input, Window }
-import ./pieces { Piece, Span, Spans, Workspace }
+import ./pieces { Piece, Spans, Workspace }
 import ./plan { Plan }
 import ./runs { Run }
 import ./spill { BlockPool, Blocks, Spill }
 import ./survivors { Copier }
 import ./suspects { Partitions }
-import ./verify { Checked }
+import ./verify { Checked, Held }
 
 pub data Summary {
   records: Int,
@@ -36,27 +37,67 @@ pub fn keep_first(input: Input, temp_folder: Path, plan: Plan, seed: u64) -> Sum
 
 // The copy follows close behind the check, so it uses the bytes that were read for that.
 fn check_and_copy(input: Input, spill: Spill, take found: List<Run>, plan: Plan) -> Copier {
-  (copier, _) = cores.fold_stream(
-    Spans(found),
-    (edit spans) => spans.next(input, spill, plan.piece_bits),
-    :in_order,
-    Copier(plan.output_block_size),
-    span => check_span(input, span),
-    (edit copying, take piece) => {
-      copying.add(input, piece)
-      Spares.return_window(piece.window)
-    },
-  )
+  var schedule = Schedule(Spans(found), plan.layout)
+  var progress = Progress { copier: Copier(plan.output_block_size) }
+  loop {
+    (progress, schedule) = cores.fold_stream(
+      schedule,
+      (edit dealing) => dealing.next(input, spill),
+      :in_order,
+      progress,
+      job => run_job(input, job, plan.layout),
+      (edit so_far, take outcome) => so_far.add(input, outcome),
+    )
 
-  copier
+    progress.copy_waiting(input, progress.waiting.size)
+    if progress.held.is_empty() { return progress.copier }
+    progress.waiting = verify.check_batch(input, progress.held.take(), plan.layout)
+    progress.waiting.reverse()
+  }
 }
 
-fn check_span(input: Input, span: Span) -> Checked {
+type Outcome = checked(Checked) | held(Held)
+
+fn run_job(input: Input, job: Job, layout: Layout) -> Outcome {
   var scratch = Spares.take_scratch()
-  piece = Piece.read(input, span, Spares.take_window(), edit scratch.workspace)
-  checked = verify.check(input, piece, edit scratch.originals)
+  piece = Piece.read(input, job.span, Spares.take_window(), edit scratch.workspace)
+  outcome: Outcome = if job.is_held {
+    :held(verify.hold(input, piece, layout, edit scratch.originals))
+  } else {
+    :checked(verify.check_alone(input, piece, layout, edit scratch.originals))
+  }
+
   Spares.return_scratch(scratch)
-  checked
+  outcome
+}
+
+data Progress {
+  copier: Copier,
+  waiting: List<Checked> = [],  // what's left to copy of the last batch, in reverse order
+  held: List<Held> = [],        // the next batch, so far
+}
+
+// A batch is copied while the next is read, which takes over its memory a piece at a time.
+fn Progress.add(edit self, input: Input, take outcome: Outcome) {
+  match take outcome {
+    :held(held) => {
+      @copy_waiting(input, min(1, @waiting.size))
+      @held.push(held)
+    }
+    :checked(piece) => {
+      @copy_waiting(input, @waiting.size)
+      @copy_piece(input, piece)
+    }
+  }
+}
+
+fn Progress.copy_waiting(edit self, input: Input, count: Size) {
+  for _ in 0..count { @copy_piece(input, @waiting.remove(@waiting.size - 1)) }
+}
+
+fn Progress.copy_piece(edit self, input: Input, take piece: Checked) {
+  @copier.add(input, piece)
+  Spares.return_window(piece.window)
 }
 
 data Scratch { workspace: Workspace = Workspace(), originals: Window = Window() }

@@ -22,7 +22,7 @@ fn tiny_plan(fingerprint_bits: FingerprintBits) -> Plan {
     chunk_size: 5,
     block_size: 24,
     table_slots: 3,
-    piece_bits: 3,
+    layout: Layout { piece_bits: 3, region_bits: 2, batch_memory: 300 },
     output_block_size: 4,
     sync_every: 8,
   }
@@ -54,7 +54,11 @@ test "it matches the plain version on shuffled repeats, under any plan" (seed: u
     chunk_size: 8 + rng.below(700),
     block_size: 24 + rng.below(50),
     table_slots: 2 + rng.below(20),
-    piece_bits: 3 + rng.below(10),
+    layout: Layout {
+      piece_bits: 3 + rng.below(10),
+      region_bits: rng.below(12),
+      batch_memory: rng.below(10_000),
+    },
     output_block_size: 1 + rng.below(2000),
     sync_every: 0,
   }
@@ -81,7 +85,7 @@ test "long records spill a few bytes each, and not their contents" {
     chunk_size: 4096,
     block_size: 128,
     table_slots: each(20, 1000),
-    piece_bits: 13,
+    layout: Layout { piece_bits: 13, region_bits: 17, batch_memory: 0 },
     output_block_size: 4096,
   }
 

@@ -53,10 +53,9 @@ pub fn Workspace.new() -> Workspace { Workspace {} }
 pub fn Piece.read(input: Input, span: Span, take window: Window, edit space: Workspace) -> Piece {
   (start, end) = (span.start, span.end)
   var piece = Piece { start, end, window, suspect_count: span.suspects.size }
-  piece.window.load(input, start, end - start)
+  piece.window.load_padded(input, start, end - start, row_size)
   if span.suspects.is_empty() { return piece }
 
-  piece.window.pad(row_size)
   space.terminators.find(piece.window.padded(), end - start, input.terminator)
   if not place_suspects(span, space.terminators, edit space.distances) {
     fail input.changed_error()

@@ -1,7 +1,7 @@
 // The sizes that the passes work in. No plan changes the output.
+import ./batches { Layout }
 import ./fingerprints { FingerprintBits }
 import ./input { ChunkSize }
-import ./pieces { PieceBits }
 import ./suspects { PartitionBits, SlotCount }
 
 pub data Plan {
@@ -11,7 +11,7 @@ pub data Plan {
   chunk_size: ChunkSize,
   block_size: Size,
   table_slots: SlotCount,
-  piece_bits: PieceBits,
+  layout: Layout,
   output_block_size: ChunkSize,
   sync_every: Size,
 }
@@ -40,7 +40,11 @@ pub fn Plan.within_memory(budget: Budget, core_count: Size) -> Plan {
     chunk_size: 128 << 10,
     block_size: 8 << 10,
     table_slots: share / memory_per_slot,
-    piece_bits: min(u64(share / memory_per_piece_byte).bit_width() - 1, 19),
+    layout: Layout {
+      piece_bits: min(u64(share / memory_per_piece_byte).bit_width() - 1, 19),
+      region_bits: 17,
+      batch_memory: min(budget / 8 * 5, 1 << 31),
+    },
     output_block_size: 512 << 10,
     sync_every: 16 << 20,
   }

@@ -28,7 +28,7 @@ pub fn Copier.add(edit self, input: Input, piece: Checked) {
 pub fn Copier.finish(take self) { @blocks.finish() }
 
 fn Copier.copy_past(edit self, input: Input, piece: Checked, drops: [Entry]) {
-  bytes = piece.window.bytes_from(piece.start)
+  bytes = piece.bytes()
   var position = @position
   for drop in drops {
     // Drops are whole records, so they overlap only if the records moved between two reads.

@@ -1,13 +1,25 @@
 // Checks the suspects' real bytes against their originals', a stretch at a time.
+import cores
+import ./batches { Layout }
 import ./input { Input, Window }
-import ./pieces { Piece, Stretch }
+import ./pieces { Piece, PieceBits, Stretch }
 import ./runs { Entry }
 
-// Originals that start in one region of the file can share a read.
-const region_bits = 17
+// Originals that start in one region of the file can share a read. A region has 2 to the power of
+// this many bytes.
+pub type RegionBits = Int where 0 <= it <= 30
 
 // Reading through a gap of this many bytes costs about as much as another system call.
-const cheap_gap = 4096
+pub const cheap_gap = 4096
+
+// The regions are dealt out to lanes in turn, and one core checks each lane of a batch.
+const lane_bits = 6
+const lane_count = 1 << lane_bits
+
+// In the order of their originals, a batch's suspects are scattered, so each is fetched early.
+const prefetch_distance = 12
+const prefetch_size = 256
+const cache_line = 64
 
 // Suspects that aren't all identical to their originals. Some may be repeats even so.
 pub data Mismatch { position: Size, original: Size, size: Size }
@@ -23,13 +35,38 @@ pub data Checked {
   mismatches: List<Mismatch>,
 }
 
-pub fn check(input: Input, take piece: Piece, edit originals: Window) -> Checked {
-  var suspects = extents(piece), mismatches = List<Mismatch>()
-  if not piece.stretches.is_sorted_by(region_of) { piece.stretches.sort_by_int(region_of) }
-  for group in piece.stretches.chunks_by(region_of) {
-    compare_region(input, piece, group, edit originals, edit mismatches)
+pub fn check_alone(
+  input: Input,
+  take piece: Piece,
+  layout: Layout,
+  edit originals: Window,
+) -> Checked {
+  var stretches = copy piece.stretches, checked = check_overhang(input, piece, edit originals)
+  bits = layout.region_bits
+  if not stretches.is_sorted_by(stretch => stretch.original >> bits) {
+    stretches.sort_by_int(stretch => stretch.original >> bits)
   }
 
+  bytes = HeldBytes {
+    start: checked.start,
+    piece_bits: layout.piece_bits,
+    pieces: [checked.bytes()],
+  }
+
+  var mismatches = List<Mismatch>()
+  for group in stretches.chunks_by(stretch => stretch.original >> bits) {
+    compare(input, bytes, group, edit originals, edit mismatches)
+  }
+
+  checked.mismatches.append(mismatches)
+  checked
+}
+
+pub fn Checked.bytes(self) -> [u8] { @window.bytes_from(@start) }
+
+// Checks only the suspect that runs past the piece's end. The stretches are left to the caller.
+fn check_overhang(input: Input, take piece: Piece, edit originals: Window) -> Checked {
+  var suspects = extents(piece), mismatches = List<Mismatch>()
   if piece.overhang is some(Entry { position, value: distance }) {
     var own = Window()
     original = position - distance
@@ -46,18 +83,105 @@ pub fn check(input: Input, take piece: Piece, edit originals: Window) -> Checked
   Checked { start, end, window, suspect_count, suspects, mismatches }
 }
 
-fn region_of(stretch: Stretch) -> Int { stretch.original >> region_bits }
-
+// Returns where the stretches are, with those that touch joined into one.
 fn extents(piece: Piece) -> List<Entry> {
-  piece.stretches.map(stretch => Entry {
-    position: piece.start + stretch.offset,
-    value: stretch.size,
-  })
+  var joined = List.filled(piece.stretches.size + 1, Entry { position: 0, value: 0 })
+  var count: Size = 0, start = 0, end = -1
+  for stretch in piece.stretches {
+    is_apart = stretch.offset != end
+    count += Int(is_apart)
+    start = if is_apart { stretch.offset } else { start }
+    end = stretch.offset + stretch.size
+    joined[count - 1] = Entry { position: piece.start + start, value: end - start }
+  }
+
+  copy joined[..count]
 }
 
-fn compare_region(
+// A piece that's waiting for the rest of its batch.
+pub type Held { piece: Checked, lanes: Groups }
+
+pub fn hold(input: Input, take piece: Piece, layout: Layout, edit originals: Window) -> Held {
+  bits = layout.region_bits
+  lanes = Groups.of(piece.stretches, lane_count, stretch => (stretch.original >> bits) % lane_count)
+  Held { piece: check_overhang(input, piece, edit originals), lanes }
+}
+
+// Checks pieces that follow one another, on all cores.
+pub fn check_batch(input: Input, take batch: List<Held>, layout: Layout) -> List<Checked> {
+  require not batch.is_empty()
+
+  found = cores.map(
+    List.filled_by(lane_count, lane => lane),
+    lane => check_lane(input, batch, lane, layout),
+  )
+  var pieces = List<Checked>()
+  for held in take batch { pieces.push(held.piece) }
+  start = pieces[0].start
+  for mismatch in found.flatten() {
+    pieces[(mismatch.position - start) >> layout.piece_bits].mismatches.push(mismatch)
+  }
+
+  pieces
+}
+
+fn check_lane(input: Input, batch: [Held], lane: Size, layout: Layout) -> List<Mismatch> {
+  start = batch[0].piece.start
+  var stretches = List<Stretch>()
+  stretches.reserve(batch.sum(held => held.lanes.group(lane).size))
+  for held in batch {
+    shift = u32(held.piece.start - start)
+    for stretch in held.lanes.group(lane) {
+      stretches.push(Stretch { ..stretch, offset: stretch.offset + shift })
+    }
+  }
+
+  bits = layout.region_bits + lane_bits
+  stretches.sort_by_int(stretch => stretch.original >> bits)
+  pieces = batch.map(held => held.piece.bytes())
+  bytes = HeldBytes { start, piece_bits: layout.piece_bits, pieces }
+  var originals = Window(), mismatches = List<Mismatch>()
+  for group in stretches.chunks_by(stretch => stretch.original >> bits) {
+    compare(input, bytes, group, edit originals, edit mismatches)
+  }
+
+  mismatches
+}
+
+// Stretches that are sorted by a small key, with the index at which each key's end.
+type Groups { stretches: List<Stretch>, ends: List<Size> }
+
+inline fn Groups.of(stretches: [Stretch], count: Size, key: fn(Stretch) -> Int) -> Groups {
+  var next = List<Size>.filled(count, 0), total: Size = 0
+  for stretch in stretches { next[key(stretch)] += 1 }
+  for edit slot in next { total += replace(edit slot, total) }
+  var sorted = List.filled(stretches.size, Stretch { original: 0, offset: 0, size: 0 })
+  for stretch in stretches {
+    edit slot = next[key(stretch)]
+    sorted[slot] = stretch
+    slot += 1
+  }
+
+  Groups { stretches: sorted, ends: next }
+}
+
+fn Groups.group(self, key: Size) -> [Stretch] {
+  @stretches[(if key == 0 { 0 } else { @ends[key - 1] })..@ends[key]]
+}
+
+// The bytes of pieces that follow one another, from `start` on.
+data HeldBytes { start: Size, piece_bits: PieceBits, pieces: List<[u8]> }
+
+// Returns the bytes from this offset to the end of its piece.
+inline fn HeldBytes.from(self, offset: u32) -> [u8] {
+  @pieces[Int(offset) >> @piece_bits][Int(offset) & ((1 << @piece_bits) - 1)..]
+}
+
+// Adds each stretch that differs from its original to `mismatches`. If the originals are close
+// enough together, they take one read.
+fn compare(
   input: Input,
-  piece: Piece,
+  held: HeldBytes,
   stretches: [Stretch],
   edit originals: Window,
   edit mismatches: List<Mismatch>,
@@ -70,11 +194,16 @@ fn compare_region(
 
   is_dense = high - low <= total + cheap_gap * stretches.size
   if is_dense { originals.load(input, low, high - low) }
-  held = piece.window.bytes_from(piece.start)
-  for Stretch { original, offset, size } in stretches {
+  for index, stretch in stretches {
+    if stretches.get(index + prefetch_distance) is some(soon) {
+      upcoming = held.from(soon.offset)
+      for at in 0..prefetch_size by cache_line { upcoming.prefetch(min(at, Int(soon.size) - 1)) }
+    }
+
+    Stretch { original, offset, size } = stretch
     if not is_dense { originals.load(input, original, size) }
-    if originals.bytes_from(original)[..size] != held[offset..offset + size] {
-      mismatches.push(Mismatch { position: piece.start + offset, original, size })
+    if originals.bytes_from(original)[..size] != held.from(offset)[..size] {
+      mismatches.push(Mismatch { position: held.start + offset, original, size })
     }
   }
 }

@@ -44,6 +44,18 @@ def shuffled_repeats_spill_a_few_bytes_each():
     assert 0 < stats["temporary bytes"] < 10 * stats["records"]
 
 
+def exports_are_shuffled_and_then_in_order():
+    rows, records = [], []
+    for export in range(6):
+        rows = [row + b"!" * (rng.random() < 0.01) for row in rows if rng.random() < 0.75]
+        rows += [b"%d,%d," % (export, i) + b"x" * (i % 200) for i in range(150_000 - len(rows))]
+        if export < 4:
+            rng.shuffle(rows)
+        records += rows
+    for memory in ["16M", "256M"]:
+        check(records, memory)
+
+
 def one_record_fills_one_partition():
     check([b""] * 5_000_000 + [b"end"])
 
@@ -73,6 +85,7 @@ def crafted_records_do_not_collide():
 
 overlapping_exports_spill_little()
 shuffled_repeats_spill_a_few_bytes_each()
+exports_are_shuffled_and_then_in_order()
 one_record_fills_one_partition()
 records_are_larger_than_memory()
 crafted_records_do_not_collide()
