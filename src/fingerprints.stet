@@ -5,7 +5,9 @@ import ./input { Input, Window }
 import ./runs { Entry }
 import ./spill { Spill }
 import ./suspects { PartitionBits, Partitions }
-import ./terminators { Terminators }
+import ./terminators { Terminators, row_size }
+
+const padding = max(hash_block, row_size)
 
 pub type FingerprintBits = Int where 0 <= it <= 56
 
@@ -46,14 +48,15 @@ fn scan_segment(
   key = HashKey(scheme.seed)
   var record = OpenRecord { position, hashed_to: position, state: initial_state }
   while record.position < end {
-    window.load_padded(input, record.hashed_to, max(input.chunk_size, hash_block), hash_block)
+    window.load_padded(input, record.hashed_to, max(input.chunk_size, hash_block), padding)
     size = window.bytes_from(record.hashed_to).size
     ends.find(window.padded(), size, input.terminator)
     hash_records(key, scheme, window.padded(), size, ends.offsets(), edit record, edit entries)
-    for entry in entries {
-      if entry.position < end { partitions.add(spill, entry) }
+    if record.position >= end {
+      entries.truncate(entries.partition_point(e => e.position < end))
     }
 
+    partitions.add_all(spill, entries)
     entries.clear()
   }
 

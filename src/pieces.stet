@@ -4,6 +4,9 @@ import ./runs { Entry, Reader, Run }
 import ./spill { Spill }
 import ./terminators { Terminators, row_size }
 
+// How many readers ahead their entries are prefetched.
+const lookahead = 6
+
 // A piece has 2 to the power of this many bytes, unless it's the last.
 pub type PieceBits = Int where 0 <= it <= 30
 
@@ -28,7 +31,13 @@ pub fn Spans.next(edit self, input: Input, spill: Spill, bits: PieceBits) -> Spa
   end = min(@start + (1 << bits), input.size)
   var suspects = List<Entry>()
   suspects.reserve(@last_count + @last_count / 8)
-  for edit reader in @readers { reader.each_below(spill, end, entry => suspects.push(entry)) }
+  for index in 0..@readers.size {
+    // Another core may have used each reader last.
+    @readers.prefetch(index + 2 * lookahead)
+    if @readers.get(index + lookahead) is some(soon) { soon.prefetch() }
+    @readers[index].each_below(spill, end, entry => suspects.push(entry))
+  }
+
   @last_count = suspects.size
   Span { start: replace(edit @start, end), end, suspects }
 }
@@ -73,15 +82,13 @@ pub fn Piece.read(input: Input, span: Span, take window: Window, edit space: Wor
 
 // Gives each record of a piece its distance, or 0 if it's no suspect, which takes the place of a
 // sort. Returns false if a suspect isn't where a record starts.
-simd fn place_suspects(span: Span, terminators: Terminators, edit distances: List<Size>) -> Bool {
-  ends = terminators.offsets()
+fn place_suspects(span: Span, terminators: Terminators, edit distances: List<Size>) -> Bool {
   distances.clear()
-  distances.grow_to(ends.size + 1, 0)
+  distances.grow_to(terminators.offsets().size + 1, 0)
   edit places = distances[..]
   for suspect in span.suspects {
     offset = suspect.position - span.start
-    index = terminators.count_before(offset)
-    if offset != (if index == 0 { 0 } else { Int(ends[index - 1]) + 1 }) { return false }
+    index = if offset == 0 { 0 } else { (terminators.index_of(offset - 1) else return false) + 1 }
     places[index] = suspect.value
   }
 

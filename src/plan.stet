@@ -23,7 +23,7 @@ pub type Budget = Size where it >= memory_per_core
 
 // The most that each item can cost a core, with its share of the results that are waiting to be
 // copied. In a piece, each byte can be a suspect.
-const memory_per_slot = 32
+const memory_per_slot = 16
 const memory_per_piece_byte = 64
 
 // The cores share half of the budget. The rest is for the two blocks that each partition holds

@@ -45,6 +45,35 @@ pub inline fn Run.push(edit self, spill: Spill, entry: Entry) {
   @count += 1
 }
 
+// Like a `push` of each, but faster.
+pub fn Run.push_all(edit self, spill: Spill, entries: [Entry]) {
+  var done: Size = 0
+  while done < entries.size {
+    @push(spill, entries[done])
+    done += 1
+    done += @push_words(entries[done..].first_items((spill.block_size - @tail.size) / 8))
+  }
+}
+
+// Pushes entries up to the first that isn't one word, and returns how many those are.
+fn Run.push_words(edit self, entries: [Entry]) -> Size {
+  hint.no_inline()
+  start = @tail.size
+  @tail.grow_by(8 * entries.size, 0)
+  edit words = @tail[start..]
+  var last = @last_position, count: Size = 0
+  for entry in entries {
+    gap = entry.position - last
+    if not (0 < gap < gap_mask and entry.value < value_limit) { break }
+    words.store_le64(8 * count, (u64(entry.value) << gap_bits) | u64(gap))
+    (last, count) = (entry.position, count + 1)
+  }
+
+  @tail.truncate(start + 8 * count)
+  (@last_position, @count) = (last, @count + count)
+  count
+}
+
 fn Run.push_escaped(edit self, spill: Spill, gap: Size, value: Size) {
   hint.no_inline()
   if @tail.size + max_entry_size > spill.block_size { @store_tail(spill) }
@@ -86,16 +115,25 @@ pub inline fn Reader.next(edit self, spill: Spill) -> Entry? {
 // Replaces `entries` with the next block's, or returns false at the end of the run.
 pub fn Reader.next_block(edit self, spill: Spill, edit entries: List<Entry>) -> Bool {
   if @at == @bytes.size and not @refill(spill) { return false }
-  entries.clear()
-  var position = @position, at = @at
-  while at < @bytes.size {
-    (gap, value, next) = decode(@bytes, at)
+  bytes = @bytes[@at..]
+  entries.grow_to(bytes.size / 8, Entry { position: 0, value: 0 })
+  edit places = entries[..]
+  var position = @position, at: Size = 0, count: Size = 0
+  while at < bytes.size {
+    (gap, value, next) = decode(bytes, at)
     (position, at) = (position + gap, next)
-    entries.push(Entry { position, value })
+    places[count] = Entry { position, value }
+    count += 1
   }
 
-  (@position, @at) = (position, at)
+  entries.truncate(count)
+  (@position, @at) = (position, @bytes.size)
   true
+}
+
+// Starts to fetch the next few entries into the cache.
+pub inline fn Reader.prefetch(self) {
+  for line in 0..3 { @bytes.prefetch(@at + 64 * line) }
 }
 
 // Reads the entries whose positions are below `end`, and passes each to `visit`.

@@ -45,3 +45,16 @@ test "numbers on both sides of every width read back" {
     }
   }
 }
+
+test "pushing many at once spills what pushing each would" (values: Map<u32, Size>, extra: u8) {
+  spill = Spill.create(".", max_entry_size + Int(extra))
+  entries = values
+    .map((position, value) => Entry { position, value: value >> (position % 32) })
+    .sorted_by(entry => entry.position)
+  var run = Run(), block = List<Entry>(), read_back = List<Entry>()
+  run.push_all(spill, entries)
+  expect run.tail == run_of(spill, entries).tail and run.count == entries.size
+  var reader = run.into_reader()
+  while reader.next_block(spill, edit block) { read_back.extend(block) }
+  expect read_back == entries
+}

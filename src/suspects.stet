@@ -10,6 +10,8 @@ const overflow_bits = 4
 // How many entries ahead a slot is prefetched.
 const lookahead = 12
 
+const bucket_size = 4
+
 pub type PartitionBits = Int where 0 <= it <= 8
 pub type SlotCount = Size where it >= 2
 
@@ -21,9 +23,13 @@ pub fn Partitions.new(bits: PartitionBits) -> Partitions {
   Partitions { bits, runs: List.filled(1 << bits, Run()) }
 }
 
-pub inline fn Partitions.add(edit self, spill: Spill, entry: Entry) {
-  (index, rest) = split(entry.value, @bits)
-  @runs[index].push(spill, Entry { position: entry.position, value: rest })
+pub fn Partitions.add_all(edit self, spill: Spill, entries: [Entry]) {
+  bits = @bits
+  edit runs = @runs[..]
+  for entry in entries {
+    (index, rest) = split(entry.value, bits)
+    runs[index].push(spill, Entry { position: entry.position, value: rest })
+  }
 }
 
 pub fn Partitions.count(self) -> Int { @runs.sum(run => run.count) }
@@ -81,81 +87,99 @@ fn sift(
   max_slots: SlotCount,
   edit overflow: Partitions,
 ) -> Run {
-  var originals = Originals(min(partition.sum(run => run.count) * 3 / 4 + 2, max_slots))
-  var found = Run(), entries = List<Entry>(), suspects = List<Entry>()
+  var originals = Originals(min(partition.sum(run => run.count), max_slots))
+  var found = Run(), entries = List<Entry>(), rejected = List<Entry>()
   for run in take partition {
     var reader = run.into_reader()
     while reader.next_block(spill, edit entries) {
       originals.make_room(entries.size, max_slots)
-      suspects.grow_to(entries.size, Entry { position: 0, value: 0 })
-      count = originals.sift_block(entries, edit suspects, entry => overflow.add(spill, entry))
-      for suspect in suspects[..count] { found.push(spill, suspect) }
+      suspect_count = originals.sift_block(edit entries, edit rejected)
+      found.push_all(spill, entries[..suspect_count])
+      overflow.add_all(spill, rejected)
+      rejected.clear()
     }
   }
 
   found
 }
 
-// A hash table of the latest position of each fingerprint, with linear probing.
-type Originals { slots: List<Slot>, used: Size = 0 }
+// A hash table of the latest position of each fingerprint. A bucket is searched all at once, and
+// seldom spills into the next, so there's hardly a branch to mispredict.
+type Originals { buckets: List<Bucket>, used: Size = 0 }
 
-// The key is one more than the fingerprint, or 0 in an empty slot.
-data Slot { key: Int, position: Size }
+// A key is one more than a fingerprint, or 0 in an empty slot. The slots are filled in order.
+data Bucket { keys: [u64; bucket_size], positions: [Size; bucket_size] }
 
-fn Originals.new(size: SlotCount) -> Originals {
-  Originals { slots: List.filled(size, Slot { key: 0, position: 0 }) }
+fn Originals.new(slots: Size) -> Originals {
+  empty = Bucket { keys: [0; bucket_size], positions: [0; bucket_size] }
+  Originals { buckets: List.filled(bucket_count(slots), empty) }
 }
 
-// Returns the slot that has this key, or else the empty one where it belongs.
-inline fn slot_of(slots: [Slot], key: Int) -> Size {
-  var at = home(slots, key)
+// It's rounded down to a power of two.
+fn bucket_count(slots: Size) -> Size { 1 << u64(slots / (2 * bucket_size)).bit_width() }
 
-  // One test covers both ways to stop, since which of them it will be can't be predicted.
-  while min(slots[at].key, slots[at].key ^ key) != 0 {
-    at = if at + 1 == slots.size { 0 } else { at + 1 }
+// Returns the bucket and the slot that have this key, or else the empty slot where it belongs.
+inline fn place_of(buckets: [Bucket], key: u64) -> (Size, Size) {
+  var at = home(buckets, key)
+  loop {
+    keys = buckets[at].keys
+    var hits: u64 = 0
+    for slot in 0..bucket_size {
+      hits |= if (keys[slot] == key) | (keys[slot] == 0) { u64(1) << slot } else { 0 }
+    }
+
+    if hits != 0 { return (at, hits.trailing_zeros()) }
+    at = (at + 1) & (buckets.size - 1)
   }
-
-  at
 }
 
-inline fn home(slots: [Slot], key: Int) -> Size {
-  Int((u64.wrap(key) *% 0x9e37_79b9_7f4a_7c15).mul_high(u64(slots.size)))
-}
+// Fingerprints are random already, so they aren't hashed again.
+inline fn home(buckets: [Bucket], key: u64) -> Size { Int.wrap(key) & (buckets.size - 1) }
 
-// Grows the table, as far as it may, so that it's at most half full with `more` new fingerprints.
+// Grows the table, as far as it may, so that it's at most 2/3 full with `more` new fingerprints.
 fn Originals.make_room(edit self, more: Size, max_slots: SlotCount) {
-  if 2 * (@used + more) <= @slots.size or @slots.size == max_slots { return }
-  var larger = Originals(min(max(2 * @slots.size, 2 * (@used + more)), max_slots)).slots
-  for slot in @slots {
-    if slot.key != 0 { larger[slot_of(larger, slot.key)] = slot }
-  }
-
-  @slots = larger
+  wanted = min(3 * (@used + more), max_slots)
+  if bucket_count(wanted) <= @buckets.size { return }
+  var larger = Originals(wanted).buckets
+  move_keys(@buckets, edit larger)
+  @buckets = larger
 }
 
-// Puts the suspects among `entries` at the start of `suspects`, and returns how many there are.
-// It rejects a new fingerprint only at the table's full size, so it rejects all of its entries.
-fn Originals.sift_block<E>(
-  edit self,
-  entries: [Entry],
-  edit suspects: [Entry],
-  reject: fn(Entry) fails E,
-) -> Size {
-  edit slots = @slots[..]
-  max_used = slots.size * 3 / 4
+simd fn move_keys(from: [Bucket], edit to: [Bucket]) {
+  for bucket in from {
+    for index, key in bucket.keys {
+      if key == 0 { break }
+      (at, slot) = place_of(to, key)
+      to[at].keys[slot] = key
+      to[at].positions[slot] = bucket.positions[index]
+    }
+  }
+}
+
+// Moves the suspects to the start of `entries`, and returns how many there are. It rejects a new
+// fingerprint only at the table's full size, so it rejects all of that fingerprint's entries.
+simd fn Originals.sift_block(edit self, edit entries: [Entry], edit rejected: List<Entry>) -> Size {
+  edit buckets = @buckets[..]
+  max_used = buckets.size * bucket_size * 3 / 4
   var used = @used, count: Size = 0
-  for index, entry in entries {
-    if entries.get(index + lookahead) is some(soon) { slots.prefetch(home(slots, soon.value + 1)) }
-    key = entry.value + 1
-    edit slot = slots[slot_of(slots, key)]
-    is_new = slot.key == 0
-    if (used == max_used) & is_new {
-      reject(entry)
+  for index in 0..entries.size {
+    if entries.get(index + lookahead) is some(soon) {
+      buckets.prefetch(home(buckets, u64(soon.value) + 1))
+    }
+
+    Entry { position, value } = entries[index]
+    key = u64(value) + 1
+    (at, slot) = place_of(buckets, key)
+    edit bucket = buckets[at]
+    is_new = bucket.keys[slot] == 0
+    if used == max_used and is_new {
+      rejected.push(Entry { position, value })
       continue
     }
 
-    suspects[count] = Entry { position: entry.position, value: entry.position - slot.position }
-    slot = Slot { key, position: entry.position }
+    entries[count] = Entry { position, value: position - bucket.positions[slot] }
+    bucket.keys[slot] = key
+    bucket.positions[slot] = position
     (used, count) = (used + Int(is_new), count + Int(not is_new))
   }
 

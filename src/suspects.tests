@@ -9,7 +9,7 @@ fn expect_plain_suspects(fingerprints: [Size], bits: PartitionBits, max_slots: S
   spill = Spill.create(".", 40)
   var partitions = Partitions(bits), expected = List<Entry>()
   for position, fingerprint in fingerprints {
-    partitions.add(spill, Entry { position, value: fingerprint })
+    partitions.add_all(spill, [Entry { position, value: fingerprint }])
     if fingerprints[..position].find_last(fingerprint) is some(latest) {
       expected.push(Entry { position, value: position - latest })
     }

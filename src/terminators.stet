@@ -1,57 +1,79 @@
 // Finds all the terminators in a buffer at once, which costs far less than a search for each.
 import masks
 
+// A buffer is searched in rows of this many bytes, so it needs as much padding.
 pub const row_size = 64
+
 pub const max_buffer_size = 1 << 30
 
-// The list of offsets is given room for this many bytes at a time.
-const stride = 4096
-
 // Where a buffer's terminators are. Use one again for the next buffer, to keep its memory.
-pub type Terminators { found: List<u32> = [], count: Size = 0, rows: List<Row> = [] }
-
-// A bit for each terminator in a row of the buffer, and how many the earlier rows have.
-data Row { mask: u64, earlier: Int }
+pub type Terminators {
+  found: List<u32> = [],
+  count: Size = 0,
+  earlier: List<u32> = [],  // for each row, how many the rows before it have
+}
 
 pub fn Terminators.new() -> Terminators { Terminators {} }
 
 pub fn Terminators.offsets(self) -> [u32] { @found[..@count] }
 
 // Searches the first `size` of `bytes`. There has to be a row of padding after those.
-pub simd fn Terminators.find(edit self, bytes: [u8], size: Size, terminator: u8) {
+pub fn Terminators.find(edit self, bytes: [u8], size: Size, terminator: u8) {
   require size <= max_buffer_size, size + row_size <= bytes.size
 
-  @rows.grow_to(size / row_size + 1, Row { mask: 0, earlier: 0 })
-  var count: Size = 0
-  for start in 0..size by stride {
-    @found.grow_to(count + stride + 1, 0)
-    edit found = @found[..]
-    edit rows = @rows[..size / row_size + 1]
-    for index in start / row_size..min(start + stride, size).ceil_div(row_size) {
-      at = index * row_size
-      row = bytes[at..at + row_size]
-      var mask = masks.bitmask_x64(k => row[k] == terminator)
-      rows[index] = Row { mask, earlier: count }
-      in_row = mask.count_ones()
-
-      // Whether a row has one terminator or none can't be predicted, so one is always stored.
-      found[count] = u32(at + masks.first_set_bit(mask))
-      if in_row > 1 {
-        for next in 1..in_row {
-          mask = masks.clear_first_set_bit(mask)
-          found[count + next] = u32(at + masks.first_set_bit(mask))
-        }
-      }
-
-      count += in_row
-    }
+  rows = size.ceil_div(row_size)
+  @earlier.grow_to(rows, 0)
+  var row: Size = 0, count: Size = 0
+  while row < rows {
+    @found.grow_to(2 * (count + row_size), 0)
+    (row, count) = search(bytes, terminator, row, count, edit @earlier[..rows], edit @found)
   }
 
   @count = @found[..count].partition_point(offset => offset < size)
 }
 
-// Returns how many terminators come before this offset, which has to be one that was searched.
-pub inline fn Terminators.count_before(self, offset: Size) -> Int {
-  row = @rows[offset / row_size]
-  row.earlier + (row.mask & ((u64(1) << (offset % row_size)) - 1)).count_ones()
+// Searches on from `first_row` until the end, or until `found` may be too short. It returns the
+// next row, and the count so far.
+simd fn search(
+  bytes: [u8],
+  terminator: u8,
+  first_row: Size,
+  first_count: Size,
+  edit earlier: [u32],
+  edit found: [u32],
+) -> (Size, Size) {
+  require earlier.size <= max_buffer_size / row_size, earlier.size * row_size <= bytes.size
+  require found.size <= u32.max_value()
+
+  var count = first_count
+  max_count = found.size - row_size
+  for row in first_row..earlier.size {
+    if count > max_count { return (row, count) }
+    at = row * row_size
+    var mask = masks.bitmask_x64(k => bytes[at + k] == terminator)
+    in_row = mask.count_ones()
+    earlier[row] = u32(count)
+
+    // Whether a row has one terminator or none can't be predicted, so one is always stored.
+    found[count] = u32(at + masks.first_set_bit(mask))
+    if in_row > 1 {
+      for index in count + 1..count + in_row {
+        mask = masks.clear_first_set_bit(mask)
+        found[index] = u32(at + masks.first_set_bit(mask))
+      }
+    }
+
+    count += in_row
+  }
+
+  (earlier.size, count)
+}
+
+// Returns which terminator is at this offset, or none if that byte isn't one.
+pub inline fn Terminators.index_of(self, offset: Size) -> Size? {
+  first = Int(@earlier[offset / row_size])
+  if first < @count and @found[first] == offset { return first }
+  in_row = @offsets()[first..].first_items(row_size)
+  index = in_row.partition_point(other => other < offset)
+  if in_row.get(index) is some(other) and other == offset { first + index } else { none }
 }

@@ -4,7 +4,7 @@ fn expect_plain_search(edit terminators: Terminators, bytes: [u8]) {
   terminators.find(concat([bytes, "\n".repeat(row_size)]), bytes.size, '\n')
   var expected = List<u32>()
   for offset, byte in bytes {
-    expect terminators.count_before(offset) == expected.size
+    expect terminators.index_of(offset) == if byte == '\n' { expected.size } else { none }
     if byte == '\n' { expected.push(u32(offset)) }
   }
 
@@ -19,6 +19,6 @@ test "each terminator is found, whatever was searched before" (texts: List<List<
 test "a buffer may be all terminators, or have one in many rows" {
   var terminators = Terminators()
   line = "x".repeat(each(0, 1, 63, 64, 5000)) + "\n"
-  size = each(stride - 1, stride, 2 * stride + 1)
+  size = each(4095, 4096, 8193)
   expect_plain_search(edit terminators, line.repeat(size / line.size + 1).bytes[..size])
 }
