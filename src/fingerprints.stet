@@ -5,9 +5,7 @@ import ./input { Input, Window }
 import ./runs { Entry }
 import ./spill { Spill }
 import ./suspects { PartitionBits, Partitions }
-import ./terminators { Terminators, row_size }
-
-const padding = max(hash_block, row_size)
+import ./terminators { Terminators }
 
 pub type FingerprintBits = Int where 0 <= it <= 56
 
@@ -48,9 +46,9 @@ fn scan_segment(
   key = HashKey(scheme.seed)
   var record = OpenRecord { position, hashed_to: position, state: initial_state }
   while record.position < end {
-    window.load_padded(input, record.hashed_to, max(input.chunk_size, hash_block), padding)
+    window.load_padded(input, record.hashed_to, max(input.chunk_size, hash_block), hash_block)
     size = window.bytes_from(record.hashed_to).size
-    ends.find(window.padded(), size, input.terminator)
+    ends.find(window.padded()[..size], input.terminator)
     hash_records(key, scheme, window.padded(), size, ends.offsets(), edit record, edit entries)
     if record.position >= end {
       entries.truncate(entries.partition_point(e => e.position < end))

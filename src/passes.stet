@@ -59,6 +59,8 @@ fn check_and_copy(input: Input, spill: Spill, take found: List<Run>, plan: Plan)
 type Outcome = checked(Checked) | held(Held)
 
 fn run_job(input: Input, job: Job, layout: Layout) -> Outcome {
+  // A batch is read at random, which is quicker in huge pages. Elsewhere they only cost memory.
+  if job.is_held { cores.use_huge_pages() }
   var scratch = Spares.take_scratch()
   piece = Piece.read(input, job.span, Spares.take_window(), edit scratch.workspace)
   outcome: Outcome = if job.is_held {

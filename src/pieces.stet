@@ -2,7 +2,7 @@
 import ./input { Input, Window }
 import ./runs { Entry, Reader, Run }
 import ./spill { Spill }
-import ./terminators { Terminators, row_size }
+import ./terminators { Terminators }
 
 // How many readers ahead their entries are prefetched.
 const lookahead = 6
@@ -62,10 +62,10 @@ pub fn Workspace.new() -> Workspace { Workspace {} }
 pub fn Piece.read(input: Input, span: Span, take window: Window, edit space: Workspace) -> Piece {
   (start, end) = (span.start, span.end)
   var piece = Piece { start, end, window, suspect_count: span.suspects.size }
-  piece.window.load_padded(input, start, end - start, row_size)
+  piece.window.load(input, start, end - start)
   if span.suspects.is_empty() { return piece }
 
-  space.terminators.find(piece.window.padded(), end - start, input.terminator)
+  space.terminators.find(piece.window.bytes_from(start), input.terminator)
   if not place_suspects(span, space.terminators, edit space.distances) {
     fail input.changed_error()
   }

@@ -41,7 +41,7 @@ pub fn Plan.within_memory(budget: Budget, core_count: Size) -> Plan {
     block_size: 8 << 10,
     table_slots: share / memory_per_slot,
     layout: Layout {
-      piece_bits: min(u64(share / memory_per_piece_byte).bit_width() - 1, 19),
+      piece_bits: min(u64(share / memory_per_piece_byte).bit_width() - 1, 18),
       region_bits: 17,
       batch_memory: min(budget / 8 * 5, 1 << 31),
     },

@@ -3,7 +3,11 @@ import ./collisions { Collisions }
 import ./input { ChunkSize, Input }
 import ./output
 import ./runs { Entry }
-import ./verify { Checked }
+import ./verify { Checked, cache_line }
+
+// A piece has left this core's cache, if it was ever there, so its survivors are fetched early.
+const prefetch_distance = 8
+const prefetch_size = 256
 
 // Takes the pieces in position order, so that their drops make one rising stream.
 pub type Copier {
@@ -30,7 +34,12 @@ pub fn Copier.finish(take self) { @blocks.finish() }
 fn Copier.copy_past(edit self, input: Input, piece: Checked, drops: [Entry]) {
   bytes = piece.bytes()
   var position = @position
-  for drop in drops {
+  for index, drop in drops {
+    if drops.get(index + prefetch_distance) is some(soon) {
+      after = soon.position + soon.value - piece.start
+      for at in 0..prefetch_size by cache_line { bytes.prefetch(after + at) }
+    }
+
     // Drops are whole records, so they overlap only if the records moved between two reads.
     if drop.position < position { fail input.changed_error() }
     @blocks.add(bytes[position - piece.start..drop.position - piece.start])

@@ -1,8 +1,7 @@
 // Finds all the terminators in a buffer at once, which costs far less than a search for each.
 import masks
 
-// A buffer is searched in rows of this many bytes, so it needs as much padding.
-pub const row_size = 64
+const row_size = 64
 
 pub const max_buffer_size = 1 << 30
 
@@ -17,19 +16,25 @@ pub fn Terminators.new() -> Terminators { Terminators {} }
 
 pub fn Terminators.offsets(self) -> [u32] { @found[..@count] }
 
-// Searches the first `size` of `bytes`. There has to be a row of padding after those.
-pub fn Terminators.find(edit self, bytes: [u8], size: Size, terminator: u8) {
-  require size <= max_buffer_size, size + row_size <= bytes.size
+pub fn Terminators.find(edit self, bytes: [u8], terminator: u8) {
+  require bytes.size <= max_buffer_size
 
-  rows = size.ceil_div(row_size)
-  @earlier.grow_to(rows, 0)
+  whole_rows = bytes.size / row_size
+  @earlier.grow_to(whole_rows + 1, 0)
   var row: Size = 0, count: Size = 0
-  while row < rows {
-    @found.grow_to(2 * (count + row_size), 0)
-    (row, count) = search(bytes, terminator, row, count, edit @earlier[..rows], edit @found)
+  loop {
+    if count + row_size > @found.size { @found.grow_to(2 * (count + row_size), 0) }
+    if row == whole_rows { break }
+    (row, count) = search(bytes, terminator, row, count, edit @earlier[..whole_rows], edit @found)
   }
 
-  @count = @found[..count].partition_point(offset => offset < size)
+  @earlier[whole_rows] = u32(count)
+  for offset in whole_rows * row_size..bytes.size {
+    @found[count] = u32(offset)
+    count += Int(bytes[offset] == terminator)
+  }
+
+  @count = count
 }
 
 // Searches on from `first_row` until the end, or until `found` may be too short. It returns the

@@ -1,7 +1,7 @@
 import ./helpers { Letter, spell }
 
 fn expect_plain_search(edit terminators: Terminators, bytes: [u8]) {
-  terminators.find(concat([bytes, "\n".repeat(row_size)]), bytes.size, '\n')
+  terminators.find(bytes, '\n')
   var expected = List<u32>()
   for offset, byte in bytes {
     expect terminators.index_of(offset) == if byte == '\n' { expected.size } else { none }

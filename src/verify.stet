@@ -1,5 +1,6 @@
 // Checks the suspects' real bytes against their originals', a stretch at a time.
 import cores
+import masks
 import ./batches { Layout }
 import ./input { Input, Window }
 import ./pieces { Piece, PieceBits, Stretch }
@@ -18,8 +19,10 @@ const lane_count = 1 << lane_bits
 
 // In the order of their originals, a batch's suspects are scattered, so each is fetched early.
 const prefetch_distance = 12
-const prefetch_size = 256
-const cache_line = 64
+pub const cache_line = 64
+
+const vector_size = 32
+const short_size = 256
 
 // Suspects that aren't all identical to their originals. Some may be repeats even so.
 pub data Mismatch { position: Size, original: Size, size: Size }
@@ -41,23 +44,10 @@ pub fn check_alone(
   layout: Layout,
   edit originals: Window,
 ) -> Checked {
-  var stretches = copy piece.stretches, checked = check_overhang(input, piece, edit originals)
-  bits = layout.region_bits
-  if not stretches.is_sorted_by(stretch => stretch.original >> bits) {
-    stretches.sort_by_int(stretch => stretch.original >> bits)
-  }
-
-  bytes = HeldBytes {
-    start: checked.start,
-    piece_bits: layout.piece_bits,
-    pieces: [checked.bytes()],
-  }
-
-  var mismatches = List<Mismatch>()
-  for group in stretches.chunks_by(stretch => stretch.original >> bits) {
-    compare(input, bytes, group, edit originals, edit mismatches)
-  }
-
+  pieces: List<[u8]> = [piece.window.bytes_from(piece.start)]
+  bytes = HeldBytes { start: piece.start, piece_bits: layout.piece_bits, pieces }
+  mismatches = compare_all(input, bytes, piece.stretches, layout.region_bits, edit originals)
+  var checked = check_overhang(input, piece, edit originals)
   checked.mismatches.append(mismatches)
   checked
 }
@@ -127,22 +117,50 @@ pub fn check_batch(input: Input, take batch: List<Held>, layout: Layout) -> List
 
 fn check_lane(input: Input, batch: [Held], lane: Size, layout: Layout) -> List<Mismatch> {
   start = batch[0].piece.start
+  groups = batch.map(held => held.lanes.group(lane))
   var stretches = List<Stretch>()
-  stretches.reserve(batch.sum(held => held.lanes.group(lane).size))
-  for held in batch {
-    shift = u32(held.piece.start - start)
-    for stretch in held.lanes.group(lane) {
+  stretches.reserve_exact(groups.sum(group => group.size))
+  for index, group in groups {
+    if groups.get(index + 2) is some(soon) {
+      for at in 0..soon.size by 4 { soon.prefetch(at) }
+    }
+
+    shift = u32(index << layout.piece_bits)
+    for stretch in group {
       stretches.push(Stretch { ..stretch, offset: stretch.offset + shift })
     }
   }
 
-  bits = layout.region_bits + lane_bits
-  stretches.sort_by_int(stretch => stretch.original >> bits)
   pieces = batch.map(held => held.piece.bytes())
   bytes = HeldBytes { start, piece_bits: layout.piece_bits, pieces }
-  var originals = Window(), mismatches = List<Mismatch>()
-  for group in stretches.chunks_by(stretch => stretch.original >> bits) {
-    compare(input, bytes, group, edit originals, edit mismatches)
+  var originals = Window()
+  compare_all(input, bytes, stretches, layout.region_bits + lane_bits, edit originals)
+}
+
+// Returns the stretches that differ from their originals. Those whose originals' positions agree in
+// all but the low `bits` are compared together.
+fn compare_all(
+  input: Input,
+  held: HeldBytes,
+  stretches: [Stretch],
+  bits: Size,
+  edit originals: Window,
+) -> List<Mismatch> {
+  var mismatches = List<Mismatch>(), low = Int.max_value(), high = 0
+  for stretch in stretches {
+    (low, high) = (min(low, stretch.original >> bits), max(high, stretch.original >> bits))
+  }
+
+  if 0 <= high - low < stretches.size {
+    groups = Groups.of(stretches, high - low + 1, stretch => (stretch.original >> bits) - low)
+    for key in 0..=high - low {
+      compare(input, held, groups.group(key), edit originals, edit mismatches)
+    }
+  } else {
+    sorted = stretches.sorted_by(stretch => stretch.original)
+    for group in sorted.chunks_by(stretch => stretch.original >> bits) {
+      compare(input, held, group, edit originals, edit mismatches)
+    }
   }
 
   mismatches
@@ -186,24 +204,56 @@ fn compare(
   edit originals: Window,
   edit mismatches: List<Mismatch>,
 ) {
+  if stretches.is_empty() { return }
   var low = input.size, high = 0, total = 0
   for stretch in stretches {
     (low, high) = (min(low, stretch.original), max(high, stretch.original + stretch.size))
     total += stretch.size
   }
 
-  is_dense = high - low <= total + cheap_gap * stretches.size
-  if is_dense { originals.load(input, low, high - low) }
-  for index, stretch in stretches {
+  if high - low <= total + cheap_gap * stretches.size {
+    originals.load(input, low, high - low)
+    find_mismatches(held, stretches, low, originals.bytes_from(low), edit mismatches)
+    return
+  }
+
+  for index, Stretch { original, size, .. } in stretches {
+    originals.load(input, original, size)
+    bytes = originals.bytes_from(original)
+    find_mismatches(held, stretches[index..index + 1], original, bytes, edit mismatches)
+  }
+}
+
+// `originals` has the file's bytes from `start` on.
+simd fn find_mismatches(
+  held: HeldBytes,
+  stretches: [Stretch],
+  start: Size,
+  originals: [u8],
+  edit mismatches: List<Mismatch>,
+) {
+  for index, Stretch { original, offset, size } in stretches {
     if stretches.get(index + prefetch_distance) is some(soon) {
       upcoming = held.from(soon.offset)
-      for at in 0..prefetch_size by cache_line { upcoming.prefetch(min(at, Int(soon.size) - 1)) }
+      for at in 0..=short_size by cache_line { upcoming.prefetch(min(at, Int(soon.size) - 1)) }
     }
 
-    Stretch { original, offset, size } = stretch
-    if not is_dense { originals.load(input, original, size) }
-    if originals.bytes_from(original)[..size] != held.from(offset)[..size] {
+    if not are_equal(originals[original - start..][..size], held.from(offset)[..size]) {
       mismatches.push(Mismatch { position: held.start + offset, original, size })
     }
   }
+}
+
+// Lengths can't be predicted, so all short ones take the same steps, which overlap where need be.
+inline fn are_equal(a: [u8], b: [u8]) -> Bool {
+  require a.size == b.size
+
+  if not (vector_size <= a.size <= short_size) { return a == b }
+  var differences = [u8(0); vector_size]
+  for step in 0..short_size / vector_size {
+    at = min(step * vector_size, a.size - vector_size)
+    for k in 0..vector_size { differences[k] |= a[at + k] ^ b[at + k] }
+  }
+
+  masks.bitmask_x32(k => differences[k] != 0) == 0
 }
