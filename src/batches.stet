@@ -43,7 +43,10 @@ pub fn Schedule.next(edit self, input: Input, spill: Spill) -> Job? {
     return none
   }
 
-  if not is_scattered(span, originals, @layout.region_bits) { return Job { span, is_held: false } }
+  if memory > @layout.batch_memory or not is_scattered(span, originals, @layout.region_bits) {
+    return Job { span, is_held: false }
+  }
+
   @batch = Batch { low: originals[0], high: originals[originals.size - 1], memory }
   Job { span, is_held: true }
 }

@@ -32,5 +32,6 @@ test "exports in the same order are checked a piece at a time" {
 test "a shuffled export is one batch, or as many as it takes to fit" {
   expect jobs(5, 1 << 20) == "aaaaHHHH.HHHH"
   expect jobs(5, 2000) == "aaaaHHH.H.HHH.H"
-  expect jobs(5, 0) == "aaaaH.H.H.H.H.H.H.H"
+  expect jobs(5, 700) == "aaaaH.H.H.H.H.H.H.H"
+  expect jobs(5, 0) == "aaaaaaaaaaaa"
 }

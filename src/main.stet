@@ -7,7 +7,7 @@ import sockets
 import ./input { Input }
 import ./output { Outbox }
 import ./passes { Summary }
-import ./plan { Budget, Plan, memory_per_core }
+import ./plan { Budget, Plan, chunk_size, memory_per_core }
 
 // Prints each record of FILE once, where it first appears. A record is a line.
 data Options {
@@ -45,9 +45,9 @@ Memory is FromText {
 
 fn run(options: Options) -> Summary {
   cores.at_most(options.memory.bytes / memory_per_core)
-  plan = Plan.within_memory(options.memory.bytes, cores.count())
   terminator: u8 = if options.zero_terminated { 0 } else { '\n' }
-  input = Input.open(options.file.path(), terminator, plan.chunk_size)
+  input = Input.open(options.file.path(), terminator, chunk_size)
+  plan = Plan.within_memory(options.memory.bytes, cores.count(), input.size)
   temp_folder = options.temp_dir?.path() else io.temp_folder()
 
   // With a known seed, a file could be crafted to crowd one part of a hash table.

@@ -3,12 +3,18 @@ import random
 import system { FakeDisk }
 import ./fingerprints { FingerprintBits }
 import ./helpers { Letter, input_of, plain_keep_first, roomy_outbox, sent_bytes, spell }
+import ./input { ChunkSize }
 import ./output { Outbox }
 
 with Outbox = roomy_outbox(), Fs, Disk, FileInfo, FileControl = FakeDisk.new()
 
-fn run_passes(contents: [u8], plan: Plan, seed: u64 = 0) -> (List<u8>, Summary) {
-  input = input_of(contents, plan.chunk_size)
+fn run_passes(
+  contents: [u8],
+  plan: Plan,
+  chunk_size: ChunkSize = 5,
+  seed: u64 = 0,
+) -> (List<u8>, Summary) {
+  input = input_of(contents, chunk_size)
   summary = keep_first(input, ".", plan, seed)
   (sent_bytes(), summary)
 }
@@ -19,7 +25,6 @@ fn tiny_plan(fingerprint_bits: FingerprintBits) -> Plan {
     fingerprint_bits,
     partition_bits: 1,
     segment_count: 3,
-    chunk_size: 5,
     block_size: 24,
     table_slots: 3,
     layout: Layout { piece_bits: 3, region_bits: 2, batch_memory: 300 },
@@ -28,21 +33,21 @@ fn tiny_plan(fingerprint_bits: FingerprintBits) -> Plan {
   }
 }
 
-fn expect_first_copies(contents: [u8], plan: Plan, seed: u64) {
-  (output, summary) = run_passes(contents, plan, seed)
+fn expect_first_copies(contents: [u8], plan: Plan, chunk_size: ChunkSize, seed: u64) {
+  (output, summary) = run_passes(contents, plan, chunk_size, seed)
   expect output == plain_keep_first(contents)
   expect summary.records == contents.split_inclusive('\n').size
   expect summary.records - summary.dropped == output.split_inclusive('\n').size
 
   // A second run removes nothing.
-  expect run_passes(output, plan, seed +% 99).0 == output
+  expect run_passes(output, plan, chunk_size, seed +% 99).0 == output
 }
 
 test "it matches the plain version, however weak the fingerprints" (
   letters: List<Letter>,
   seed: u64,
 ) {
-  expect_first_copies(spell(letters), tiny_plan(each(0, 2, 48)), seed)
+  expect_first_copies(spell(letters), tiny_plan(each(0, 2, 48)), 5, seed)
 }
 
 test "it matches the plain version on shuffled repeats, under any plan" (seed: u32) {
@@ -51,7 +56,6 @@ test "it matches the plain version on shuffled repeats, under any plan" (seed: u
     fingerprint_bits: [3, 6, 48][rng.below(3)],
     partition_bits: rng.below(4),
     segment_count: 1 + rng.below(6),
-    chunk_size: 8 + rng.below(700),
     block_size: 24 + rng.below(50),
     table_slots: 2 + rng.below(20),
     layout: Layout {
@@ -65,7 +69,7 @@ test "it matches the plain version on shuffled repeats, under any plan" (seed: u
 
   records = List.filled_by(30, i => "x".repeat(rng.below(2 << (i % 10))) + "{i % 3}")
   contents = List.filled_by(80, _ => records[rng.below(30)][..]).join("\n")
-  expect_first_copies(contents, plan, seed)
+  expect_first_copies(contents, plan, 8 + rng.below(700), seed)
 }
 
 test "records that collide with an earlier one still lose their own repeats" {
@@ -82,14 +86,13 @@ test "long records spill a few bytes each, and not their contents" {
   // As in a real plan, 40 bits are left to spill once the partition has been chosen.
   plan = Plan {
     ..tiny_plan(41),
-    chunk_size: 4096,
     block_size: 128,
     table_slots: each(20, 1000),
     layout: Layout { piece_bits: 13, region_bits: 17, batch_memory: 0 },
     output_block_size: 4096,
   }
 
-  (output, summary) = run_passes(contents, plan)
+  (output, summary) = run_passes(contents, plan, 4096)
   expect output == contents.bytes[..200_000]
   expect 0 < summary.temporary_bytes <= 12 * 300
 }

@@ -2,19 +2,22 @@
 import ./batches { Layout }
 import ./fingerprints { FingerprintBits }
 import ./input { ChunkSize }
+import ./runs { word_value_bits }
 import ./suspects { PartitionBits, SlotCount }
 
 pub data Plan {
   fingerprint_bits: FingerprintBits,
   partition_bits: PartitionBits,
   segment_count: Size,
-  chunk_size: ChunkSize,
   block_size: Size,
   table_slots: SlotCount,
   layout: Layout,
   output_block_size: ChunkSize,
   sync_every: Size,
 }
+
+// How much to read at a time when reading in order. It fits in the cache.
+pub const chunk_size = 128 << 10
 
 // A core that had less would work in pieces too small to be worth starting it for.
 pub const memory_per_core = 16 << 20
@@ -26,26 +29,31 @@ pub type Budget = Size where it >= memory_per_core
 const memory_per_slot = 16
 const memory_per_piece_byte = 64
 
-// The cores share half of the budget. The rest is for the two blocks that each partition holds
-// while they're merged, and for memory that has been freed but not yet returned to the system.
-pub fn Plan.within_memory(budget: Budget, core_count: Size) -> Plan {
+// What the rest of the program takes while a batch is held, as measured.
+const memory_beside_batch = 32 << 20
+
+// The cores share half of the budget, or else a batch has most of it. The rest is for the blocks of
+// the partitions and the output, and for memory that has been freed but not yet returned.
+pub fn Plan.within_memory(budget: Budget, core_count: Size, input_size: Size) -> Plan {
   require 1 <= core_count <= budget / memory_per_core
 
   share = budget / 2 / core_count
+
+  // Each partition takes memory on each core, so there are only more if the tables may overflow.
+  partition_bits = if input_size >> 7 <= share { 7 } else { 8 }
   Plan {
-    // Among a billion different records, about 1,800 pairs collide.
-    fingerprint_bits: 48,
-    partition_bits: 8,
+    // Among a billion different records, about 1,800 pairs collide in 48 bits.
+    fingerprint_bits: partition_bits + word_value_bits,
+    partition_bits,
     segment_count: core_count,
-    chunk_size: 128 << 10,
     block_size: 8 << 10,
     table_slots: share / memory_per_slot,
     layout: Layout {
       piece_bits: min(u64(share / memory_per_piece_byte).bit_width() - 1, 18),
       region_bits: 17,
-      batch_memory: min(budget / 8 * 5, 1 << 31),
+      batch_memory: ((budget - memory_beside_batch) / 4 * 3).clamp(0, 1 << 31),
     },
-    output_block_size: 512 << 10,
+    output_block_size: if budget < 128 << 20 { 128 << 10 } else { 512 << 10 },
     sync_every: 16 << 20,
   }
 }

@@ -12,7 +12,8 @@ pub const max_entry_size = 24
 
 const gap_bits = 24
 const gap_mask: u64 = (1 << gap_bits) - 1
-const value_limit = 1 << (64 - gap_bits)
+pub const word_value_bits = 64 - gap_bits
+const value_limit = 1 << word_value_bits
 const escape = u64.max_value()
 
 // Where a record starts, and one fact about it. Each pass says what its values mean.
