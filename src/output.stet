@@ -5,7 +5,7 @@ import queue
 import tasks
 
 // A few blocks keep the writer busy, and more would only take memory.
-const max_waiting = 12
+const max_waiting = 6
 
 // The writer saves nothing unless it gets `end`.
 pub type Message = block(List<u8>) | end

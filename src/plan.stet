@@ -53,7 +53,7 @@ pub fn Plan.within_memory(budget: Budget, core_count: Size, input_size: Size) ->
       region_bits: 17,
       batch_memory: ((budget - memory_beside_batch) / 4 * 3).clamp(0, 1 << 31),
     },
-    output_block_size: if budget < 128 << 20 { 128 << 10 } else { 512 << 10 },
+    output_block_size: if budget < 128 << 20 { 128 << 10 } else { 256 << 10 },
     sync_every: 16 << 20,
   }
 }
