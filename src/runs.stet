@@ -5,7 +5,6 @@
 //   high 40 bits  its value
 //
 // If either doesn't fit, that word is all ones, and the gap and the value follow as a word each.
-import hint
 import ./spill { Block, Spill }
 
 pub const max_entry_size = 24
@@ -58,7 +57,6 @@ pub fn Run.push_all(edit self, spill: Spill, entries: [Entry]) {
 
 // Pushes entries up to the first that isn't one word, and returns how many those are.
 fn Run.push_words(edit self, entries: [Entry]) -> Size {
-  hint.no_inline()
   start = @tail.size
   @tail.grow_by(8 * entries.size, 0)
   edit words = @tail[start..]
@@ -76,13 +74,11 @@ fn Run.push_words(edit self, entries: [Entry]) -> Size {
 }
 
 fn Run.push_escaped(edit self, spill: Spill, gap: Size, value: Size) {
-  hint.no_inline()
   if @tail.size + max_entry_size > spill.block_size { @store_tail(spill) }
   for word in [escape, u64(gap), u64(value)] { @tail.put_le64(word) }
 }
 
 fn Run.store_tail(edit self, spill: Spill) {
-  hint.no_inline()
   @blocks.push(spill.store(@tail))
   @tail.clear()
 }
@@ -157,7 +153,6 @@ pub inline fn Reader.each_below<E>(edit self, spill: Spill, end: Int, visit: fn(
 
 // Returns false at the end of the run.
 fn Reader.refill(edit self, spill: Spill) -> Bool {
-  hint.no_inline()
   @bytes = if @blocks_left.pop() is some(block) { spill.withdraw(block) } else { @tail.take() }
   @at = 0
   not @bytes.is_empty()
