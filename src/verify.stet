@@ -44,6 +44,8 @@ pub fn check_alone(
   layout: Layout,
   edit originals: Window,
 ) -> Checked {
+  claim never uses files except [files.read]
+
   pieces: List<[u8]> = [piece.window.bytes_from(piece.start)]
   bytes = HeldBytes { start: piece.start, piece_bits: layout.piece_bits, pieces }
   mismatches = compare_all(input, bytes, piece.stretches, layout.region_bits, edit originals)
@@ -92,6 +94,8 @@ fn extents(piece: Piece) -> List<Entry> {
 pub type Held { piece: Checked, lanes: Groups }
 
 pub fn hold(input: Input, take piece: Piece, layout: Layout, edit originals: Window) -> Held {
+  claim never uses files except [files.read]
+
   bits = layout.region_bits
   lanes = Groups.of(piece.stretches, lane_count, stretch => (stretch.original >> bits) % lane_count)
   Held { piece: check_overhang(input, piece, edit originals), lanes }
@@ -100,6 +104,7 @@ pub fn hold(input: Input, take piece: Piece, layout: Layout, edit originals: Win
 // Checks pieces that follow one another, on all cores.
 pub fn check_batch(input: Input, take batch: List<Held>, layout: Layout) -> List<Checked> {
   require not batch.is_empty()
+  claim never uses files except [files.read]
 
   found = cores.map(
     List.filled_by(lane_count, lane => lane),
@@ -247,10 +252,14 @@ simd fn find_mismatches(
 // Lengths can't be predicted, so all short ones take the same steps, which overlap where need be.
 inline fn are_equal(a: [u8], b: [u8]) -> Bool {
   require a.size == b.size
+  claim result == (a == b)
 
   if not (vector_size <= a.size <= short_size) { return a == b }
   var differences = [u8(0); vector_size]
   for step in 0..short_size / vector_size {
+    invariant (every k in 0..vector_size { differences[k] == 0 })
+      == (every i in 0..min(step * vector_size, a.size) { a[i] == b[i] })
+
     at = min(step * vector_size, a.size - vector_size)
     for k in 0..vector_size { differences[k] |= a[at + k] ^ b[at + k] }
   }
