@@ -3,6 +3,7 @@
 ## Open questions
 - **What is a record?** The spec doesn't say. Here it's a line, or with `-z` the bytes up to a NUL. A CSV row with a quoted line break is therefore several records, and one of them can be dropped by itself.
 - **Is the terminator part of a record?** Here it isn't, so a last line with no newline is a repeat of an earlier line that has one, as it is for `sort -u`.
+- **Must the check end before the copy begins?** The spec says that the drops are "then" merged for a last copy. Here the copy follows the check through the file, which saves reading it again, and no byte is copied or dropped until its piece has been checked. Pieces are checked in position order, but within a piece or a batch the comparisons are grouped by where the originals are.
 
 ## Rules that must always hold
 1. A record is dropped only when an earlier one has identical bytes, even if fingerprints collide.
@@ -18,5 +19,5 @@
 - A pipe is refused as the input, since reading it twice would mean spilling all of it.
 - If the input changes during a run, the run fails with exit code 1, and anything that it has printed should be discarded. A change that keeps both the size and the modification time isn't noticed.
 - If records average under about 8 bytes, the temporary file is larger than the input.
-- `--memory` is a target. The index of spilled blocks is extra, at under 1% of the temporary space. At most one core is used for each 16M.
+- `--memory` is a target. The index of spilled blocks is extra, at under 1% of the temporary space, and so is a position for each record in a collision. At most one core is used for each 16M.
 - Ctrl-C, SIGTERM and SIGHUP remove an unfinished `--out` file, and then end the program by that signal.
