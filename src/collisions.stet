@@ -4,15 +4,13 @@
 // identical to its own original, or was a collision too. So it's enough to remember the position of
 // every record that a collision has involved, as the suspect or as the original.
 import sha256
-import ./input { Input, Window }
+import ./input { Comparer, Input, Suspect, Window }
 import ./runs { Entry }
 import ./verify { Mismatch }
 
 pub type Collisions {
   by_digest: Map<u64, List<Size>> = Map(),
   pub readonly count: Size = 0,  // the suspects that differed from their originals
-  earlier: Window = Window(),
-  later: Window = Window(),
 }
 
 pub fn Collisions.new() -> Collisions { Collisions {} }
@@ -20,14 +18,15 @@ pub fn Collisions.new() -> Collisions { Collisions {} }
 // Returns the records in these mismatches that are first copies after all, in position order and
 // with their sizes. It has to be given all of a file's mismatches, each piece's in turn.
 pub fn Collisions.first_copies(edit self, input: Input, mismatches: [Mismatch]) -> List<Entry> {
-  var found = List<Entry>()
+  var found = List<Entry>(), comparer = Comparer(), window = Window()
   for mismatch in mismatches.sorted_by(each_one => each_one.position) {
     var done: Size = 0
     while done < mismatch.size {
       position = mismatch.position + done
-      size = @later.record_size(input, position)
+      size = window.record_size(input, position)
       if done + size > mismatch.size { fail input.changed_error() }
-      if not @is_repeat(input, position, mismatch.original + done) {
+      suspect = Suspect { position, original: mismatch.original + done }
+      if not @is_repeat(input, suspect, edit comparer) {
         found.push(Entry { position, value: size })
       }
 
@@ -38,29 +37,41 @@ pub fn Collisions.first_copies(edit self, input: Input, mismatches: [Mismatch]) 
   found
 }
 
-fn Collisions.is_repeat(edit self, input: Input, position: Size, original: Size) -> Bool {
-  if input.size_if_identical(original, edit @earlier, position, edit @later) is not none {
-    return true
-  }
-
+fn Collisions.is_repeat(
+  edit self,
+  input: Input,
+  suspect: Suspect,
+  edit comparer: Comparer,
+) -> Bool {
+  if comparer.size_if_repeat(input, suspect) is not none { return true }
   @count += 1
-  _ = @find_or_add(input, original)
-  @find_or_add(input, position)
+  _ = @find_or_add(input, suspect.original, edit comparer)
+  @find_or_add(input, suspect.position, edit comparer)
 }
 
 // Returns whether an earlier record that's remembered is identical to this one, and otherwise
-// remembers it. The digest only narrows the search, and its cost doesn't matter.
-fn Collisions.find_or_add(edit self, input: Input, position: Size) -> Bool {
-  var hash = sha256.Sha256()
-  @later.each_piece(input, position, bytes => hash.add(bytes))
-  edit known = @by_digest.get_or_insert(hash.digest().load_le64(0), [])
-  for other in known {
-    if other < position
-        and input.size_if_identical(other, edit @earlier, position, edit @later) is not none {
+// remembers it.
+fn Collisions.find_or_add(
+  edit self,
+  input: Input,
+  position: Size,
+  edit comparer: Comparer,
+) -> Bool {
+  edit known = @by_digest.get_or_insert(digest_of(input, position), [])
+  for original in known {
+    if original < position
+        and comparer.size_if_repeat(input, Suspect { position, original }) is not none {
       return true
     }
   }
 
   known.push_unique(position)
   false
+}
+
+// The digest only narrows the search, and its cost doesn't matter.
+fn digest_of(input: Input, position: Size) -> u64 {
+  var hash = sha256.Sha256(), window = Window()
+  window.each_piece(input, position, bytes => hash.add(bytes))
+  hash.digest().load_le64(0)
 }

@@ -1,4 +1,6 @@
 // Reads the records of the input file by position, without ever holding a whole one.
+part records
+
 import io
 
 // The least that's worth asking the system for. A smaller read costs about as much.
@@ -33,15 +35,6 @@ pub fn Input.check_unchanged(self) {
 
   // A file in /proc says that it's empty, whatever it holds.
   if @file.read_exact(@size, 1) is not none { fail @changed_error() }
-}
-
-// Whether all that has been read of the file agrees with its holding `contents`.
-pub spec fn Input.holds(self, contents: [u8]) -> Bool {
-  contents.size == @size and io.holds(@file.name, contents)
-}
-
-spec fn Input.byte_at(self, contents: [u8], position: Int) -> u8 {
-  contents.get(position) else @terminator
 }
 
 // The part of an Input that was read last. Use each Window with just one Input.
@@ -108,9 +101,28 @@ pub fn Window.each_piece(edit self, input: Input, start: Size, visit: fn([u8])) 
 
 // Returns the size of the record at `start`, with its terminator.
 pub fn Window.record_size(edit self, input: Input, start: Size) -> Size {
-  var size: Size = 1
-  @each_piece(input, start, bytes => { size += bytes.size })
-  size
+  claim every contents: List<u8> {
+    if succeeds and input.holds(contents) and (old self).shows(input, contents) {
+      @shows(input, contents)
+        and input.is_boundary(contents, start + result)
+        and every inside in start + 1..start + result { not input.is_boundary(contents, inside) }
+    }
+  }
+
+  var done: Size = 0
+  loop {
+    invariant every contents: List<u8> {
+      if input.holds(contents) and (old self).shows(input, contents) {
+        @shows(input, contents)
+          and every inside in start + 1..=start + done { not input.is_boundary(contents, inside) }
+      }
+    }
+
+    @reach(input, start + done, input.read_size_after(done))
+    bytes = @bytes_from(start + done)
+    if bytes.find(input.terminator) is some(end) { return done + end + 1 }
+    done += bytes.size
+  }
 }
 
 // A record's length isn't known until it ends, so its reads start small, and then double.
@@ -118,25 +130,59 @@ pub fn Input.read_size_after(self, done: Size) -> ChunkSize {
   min(max(done, small_read), @chunk_size)
 }
 
-// Whether the records at `a` and `b` both have at least `count` bytes, and agree in those.
-spec fn Input.agree_for(self, contents: [u8], a: Int, b: Int, count: Int) -> Bool {
-  every i in 0..count {
-    @byte_at(contents, a + i) == @byte_at(contents, b + i)
-      and @byte_at(contents, b + i) != @terminator
+// A record, and the earlier one that it may repeat. Compared with itself, it would be dropped.
+pub data Suspect { position: Size, original: Size } where original < position
+
+// Positions come back from the temporary file, and one that's inside a record could lose a first
+// copy. This reads on from the byte before, so the window is ready for the record itself.
+pub fn Window.load_record(edit self, input: Input, position: Size) {
+  claim every contents: List<u8> {
+    if succeeds and input.holds(contents) and (old self).shows(input, contents) {
+      @shows(input, contents) and input.is_boundary(contents, position)
+    }
   }
+
+  if position == 0 { return }
+  @reach(input, position - 1, input.read_size_after(0))
+  if @bytes_from(position - 1)[0] != input.terminator { fail input.changed_error() }
 }
 
-// Whether the records at `a` and `b` have identical bytes, and `size` of them with the terminator.
-pub spec fn Input.are_identical(self, contents: [u8], a: Int, b: Int, size: Int) -> Bool {
-  size > 0
-    and @agree_for(contents, a, b, size - 1)
-    and @byte_at(contents, a + size - 1) == @terminator
-    and @byte_at(contents, b + size - 1) == @terminator
+// Compares single records, however long they are.
+pub type Comparer { earlier: Window = Window(), later: Window = Window() }
+
+pub fn Comparer.new() -> Comparer { Comparer {} }
+
+pub spec fn Comparer.shows(self, input: Input, contents: [u8]) -> Bool {
+  @earlier.shows(input, contents) and @later.shows(input, contents)
+}
+
+// Returns a suspect's size, with its terminator, if it's identical to its original. It fails unless
+// both are whole records.
+pub fn Comparer.size_if_repeat(edit self, input: Input, suspect: Suspect) -> Size? {
+  claim every contents: List<u8> {
+    if succeeds and input.holds(contents) and (old self).shows(input, contents) {
+      @shows(input, contents)
+        and input.is_boundary(contents, suspect.original)
+        and input.is_boundary(contents, suspect.position)
+        and match result {
+          some(size) => input.are_identical(contents, suspect.original, suspect.position, size)
+            and input.are_whole_records(contents, suspect.position, size)
+            and input.has_no_first_copy(contents, suspect.position, size)
+          none => every size: Int {
+            not input.are_identical(contents, suspect.original, suspect.position, size)
+          }
+        }
+    }
+  }
+
+  @earlier.load_record(input, suspect.original)
+  @later.load_record(input, suspect.position)
+  input.size_if_identical(suspect.original, edit @earlier, suspect.position, edit @later)
 }
 
 // Compares the records at `earlier` and `later`, each through its own window. If their bytes are
 // identical, it returns the size of one, with its terminator.
-pub fn Input.size_if_identical(
+fn Input.size_if_identical(
   self,
   earlier: Size,
   edit earlier_window: Window,

@@ -18,6 +18,15 @@ test "records are identical only if every byte is, wherever the reads divide the
   }
 }
 
+test "the end of a longer record is neither an original nor a suspect" {
+  input = input_of("ab\nb\nab\n", each(1, 9))
+  var comparer = Comparer()
+  expect comparer.size_if_repeat(input, Suspect { position: 5, original: 0 }) == 3
+  for suspect in [Suspect { position: 3, original: 1 }, Suspect { position: 6, original: 3 }] {
+    expect comparer.size_if_repeat(input, suspect) fails io.Error { reason: :changed, .. }
+  }
+}
+
 test "a record's pieces add up to the record" {
   input = input_of("one\n\nthree", each(1..12))
   var window = Window()

@@ -64,7 +64,7 @@ fn run_job(input: Input, job: Job, layout: Layout) -> Outcome {
   var scratch = Spares.take_scratch()
   piece = Piece.read(input, job.span, Spares.take_window(), edit scratch.workspace)
   outcome: Outcome = if job.is_held {
-    :held(verify.hold(input, piece, layout, edit scratch.originals))
+    :held(verify.hold(input, piece, layout))
   } else {
     :checked(verify.check_alone(input, piece, layout, edit scratch.originals))
   }

@@ -1,5 +1,5 @@
 // Cuts the input into pieces, and works out which stretches of each should repeat earlier bytes.
-import ./input { Input, Window }
+import ./input { Input, Suspect, Window }
 import ./runs { Entry, Reader, Run }
 import ./spill { Spill }
 import ./terminators { Terminators }
@@ -51,7 +51,7 @@ pub data Piece {
   window: Window,
   suspect_count: Size,
   stretches: List<Stretch> = [],  // in position order
-  overhang: Entry? = none,  // a suspect that doesn't end in the piece, and so isn't in a stretch
+  overhang: Suspect? = none,  // a suspect that doesn't end in the piece, and so isn't in a stretch
 }
 
 // Memory that's only needed while a piece is read.
@@ -74,7 +74,7 @@ pub fn Piece.read(input: Input, span: Span, take window: Window, edit space: Wor
   piece.stretches = join_stretches(start, ends, space.distances[..ends.size], span.suspects.size)
   if space.distances[ends.size] > 0 {
     position = if ends.last() is some(last) { start + last + 1 } else { start }
-    piece.overhang = Entry { position, value: space.distances[ends.size] }
+    piece.overhang = Suspect { position, original: position - space.distances[ends.size] }
   }
 
   piece

@@ -26,7 +26,7 @@ test "neighbors make one stretch only if their originals are neighbors too" {
     Stretch { original: 5, offset: 9, size: 2 },
   ]
 
-  expect piece.overhang == suspect_of(20, 9)
+  expect piece.overhang == Suspect { position: 20, original: 9 }
 }
 
 test "a suspect in the middle of a record means that the file changed" {

@@ -2,7 +2,7 @@
 import cores
 import masks
 import ./batches { Layout }
-import ./input { Input, Window }
+import ./input { Comparer, Input, Window }
 import ./pieces { Piece, PieceBits, Stretch }
 import ./runs { Entry }
 
@@ -25,7 +25,7 @@ const vector_size = 32
 const short_size = 256
 
 // Suspects that aren't all identical to their originals. Some may be repeats even so.
-pub data Mismatch { position: Size, original: Size, size: Size }
+pub data Mismatch { position: Size, original: Size, size: Size } where original < position
 
 pub data Checked {
   start: Size,
@@ -49,7 +49,7 @@ pub fn check_alone(
   pieces: List<[u8]> = [piece.window.bytes_from(piece.start)]
   bytes = HeldBytes { start: piece.start, piece_bits: layout.piece_bits, pieces }
   mismatches = compare_all(input, bytes, piece.stretches, layout.region_bits, edit originals)
-  var checked = check_overhang(input, piece, edit originals)
+  var checked = check_overhang(input, piece)
   checked.mismatches.append(mismatches)
   checked
 }
@@ -57,12 +57,12 @@ pub fn check_alone(
 pub fn Checked.bytes(self) -> [u8] { @window.bytes_from(@start) }
 
 // Checks only the suspect that runs past the piece's end. The stretches are left to the caller.
-fn check_overhang(input: Input, take piece: Piece, edit originals: Window) -> Checked {
+fn check_overhang(input: Input, take piece: Piece) -> Checked {
   var suspects = extents(piece), mismatches = List<Mismatch>()
-  if piece.overhang is some(Entry { position, value: distance }) {
-    var own = Window()
-    original = position - distance
-    size = input.size_if_identical(original, edit originals, position, edit own) else {
+  if piece.overhang is some(suspect) {
+    (position, original) = (suspect.position, suspect.original)
+    var comparer = Comparer(), own = Window()
+    size = comparer.size_if_repeat(input, suspect) else {
       whole = own.record_size(input, position)
       mismatches.push(Mismatch { position, original, size: whole })
       whole
@@ -93,12 +93,12 @@ fn extents(piece: Piece) -> List<Entry> {
 // A piece that's waiting for the rest of its batch.
 pub type Held { piece: Checked, lanes: Groups }
 
-pub fn hold(input: Input, take piece: Piece, layout: Layout, edit originals: Window) -> Held {
+pub fn hold(input: Input, take piece: Piece, layout: Layout) -> Held {
   claim never uses files except [files.read]
 
   bits = layout.region_bits
   lanes = Groups.of(piece.stretches, lane_count, stretch => (stretch.original >> bits) % lane_count)
-  Held { piece: check_overhang(input, piece, edit originals), lanes }
+  Held { piece: check_overhang(input, piece), lanes }
 }
 
 // Checks pieces that follow one another, on all cores.

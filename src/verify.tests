@@ -55,10 +55,9 @@ test "a batch finds each record that differs, with one read for each region of o
   input = input_of(rows.join("") + shuffled.join(""), 64)
   suspects = List.filled_by(64, i => suspect_of(512 + 8 * i, 8 * (i * 5 % 64)))
   layout = Layout { piece_bits: 6, region_bits: 7, batch_memory: 0 }
-  var originals = Window()
   batch = List.filled_by(8, i => {
     piece = piece_of(input, 512 + 64 * i, 576 + 64 * i, suspects[8 * i..8 * i + 8])
-    hold(input, piece, layout, edit originals)
+    hold(input, piece, layout)
   })
 
   checked = check_batch(input, batch, layout)

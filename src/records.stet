@@ -1,0 +1,56 @@
+// The words in which claims describe the records of a file that holds `contents`. None of it runs.
+part of input
+
+// Whether all that has been read of the file agrees with its holding `contents`.
+pub spec fn Input.holds(self, contents: [u8]) -> Bool {
+  contents.size == @size and io.holds(@file.name, contents)
+}
+
+// It's as if there were terminators on both sides of the file.
+spec fn Input.byte_at(self, contents: [u8], position: Int) -> u8 {
+  contents.get(position) else @terminator
+}
+
+// Whether a record starts here, or the last one has ended.
+pub spec fn Input.is_boundary(self, contents: [u8], position: Int) -> Bool {
+  @byte_at(contents, position - 1) == @terminator
+}
+
+// Whether the records at `a` and `b` both have at least `count` bytes, and agree in those.
+spec fn Input.agree_for(self, contents: [u8], a: Int, b: Int, count: Int) -> Bool {
+  every i in 0..count {
+    @byte_at(contents, a + i) == @byte_at(contents, b + i)
+      and @byte_at(contents, b + i) != @terminator
+  }
+}
+
+// Whether the records at `a` and `b` have identical bytes, and `size` of them with the terminator.
+pub spec fn Input.are_identical(self, contents: [u8], a: Int, b: Int, size: Int) -> Bool {
+  size > 0
+    and @agree_for(contents, a, b, size - 1)
+    and @byte_at(contents, a + size - 1) == @terminator
+    and @byte_at(contents, b + size - 1) == @terminator
+}
+
+// Whether a whole record before this one is identical to it.
+pub spec fn Input.is_repeat(self, contents: [u8], position: Int) -> Bool {
+  opaque
+
+  any earlier in 0..position {
+    @is_boundary(contents, earlier)
+      and any size: Int { @are_identical(contents, earlier, position, size) }
+  }
+}
+
+// Whether a record starts here that mustn't be dropped.
+pub spec fn Input.is_first_copy(self, contents: [u8], position: Int) -> Bool {
+  @is_boundary(contents, position) and not @is_repeat(contents, position)
+}
+
+pub spec fn Input.are_whole_records(self, contents: [u8], start: Int, size: Int) -> Bool {
+  @is_boundary(contents, start) and @is_boundary(contents, start + size)
+}
+
+pub spec fn Input.has_no_first_copy(self, contents: [u8], start: Int, size: Int) -> Bool {
+  every position in start..start + size { not @is_first_copy(contents, position) }
+}
