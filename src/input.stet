@@ -50,6 +50,11 @@ pub spec fn Window.shows(self, input: Input, contents: [u8]) -> Bool {
     and every i in 0..@filled { @buffer[i] == input.byte_at(contents, @start + i) }
 }
 
+// The same, of a window that ends with this part of the file.
+pub spec fn Window.shows_part(self, input: Input, contents: [u8], start: Int, end: Int) -> Bool {
+  @shows(input, contents) and @start <= start and @start + @filled == end and end <= input.size
+}
+
 // Moves the window to `position`, and reads `wanted` bytes, or as many as there are.
 pub fn Window.load(edit self, input: Input, position: Size, wanted: Int) {
   require position <= input.size, wanted > 0

@@ -29,8 +29,8 @@ test "neighbors make one stretch only if their originals are neighbors too" {
   expect piece.overhang == Suspect { position: 20, original: 9 }
 }
 
-test "a suspect in the middle of a record means that the file changed" {
-  expect piece_of(input_of("a\nbb\n", 4), 0, 5, [suspect_of(3, 0)]) fails io.Error {
+test "a suspect in the middle of a record means that the file changed, even at a piece's start" {
+  expect piece_of(input_of("a\nbb\n", 4), each(0, 3), 5, [suspect_of(3, 0)]) fails io.Error {
     reason: :changed,
     ..,
   }

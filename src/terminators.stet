@@ -11,6 +11,7 @@ pub type Terminators {
   count: Size = 0,
   earlier: List<u32> = [],  // for each row, how many the rows before it have
 }
+  claim @count <= @found.size
 
 pub fn Terminators.new() -> Terminators { Terminators {} }
 
@@ -153,6 +154,8 @@ proof fn one_bit_fewer(mask: u64) {
 
 // Returns which terminator is at this offset, or none if that byte isn't one.
 pub inline fn Terminators.index_of(self, offset: Size) -> Size? {
+  claim if result is some(index) { @offsets().get(index) is some(found) and found == offset }
+
   first = Int(@earlier[offset / row_size])
   if first < @count and @found[first] == offset { return first }
   in_row = @offsets()[first..].first_items(row_size)
