@@ -2,6 +2,7 @@
 import cores
 import masks
 import ./batches { Layout }
+import ./groups { Groups }
 import ./input { Comparer, Input, Window }
 import ./pieces { Piece, PieceBits, Stretch }
 import ./runs { Entry }
@@ -169,27 +170,6 @@ fn compare_all(
   }
 
   mismatches
-}
-
-// Stretches that are sorted by a small key, with the index at which each key's end.
-type Groups { stretches: List<Stretch>, ends: List<Size> }
-
-inline fn Groups.of(stretches: [Stretch], count: Size, key: fn(Stretch) -> Int) -> Groups {
-  var next = List<Size>.filled(count, 0), total: Size = 0
-  for stretch in stretches { next[key(stretch)] += 1 }
-  for edit slot in next { total += replace(edit slot, total) }
-  var sorted = List.filled(stretches.size, Stretch { original: 0, offset: 0, size: 0 })
-  for stretch in stretches {
-    edit slot = next[key(stretch)]
-    sorted[slot] = stretch
-    slot += 1
-  }
-
-  Groups { stretches: sorted, ends: next }
-}
-
-fn Groups.group(self, key: Size) -> [Stretch] {
-  @stretches[(if key == 0 { 0 } else { @ends[key - 1] })..@ends[key]]
 }
 
 // The bytes of pieces that follow one another, from `start` on.
