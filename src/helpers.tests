@@ -42,6 +42,10 @@ pub fn suspect_of(position: Size, original: Size) -> Entry {
   Entry { position, value: position - original }
 }
 
+pub fn extents_of(pairs: [(Size, Size)]) -> List<Entry> {
+  pairs.map(((position, value)) => Entry { position, value })
+}
+
 pub fn piece_of(input: Input, start: Size, end: Size, suspects: [Entry]) -> Piece {
   var space = Workspace()
   Piece.read(input, Span { start, end, suspects }, Window(), edit space)

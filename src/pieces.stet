@@ -63,7 +63,7 @@ pub spec fn Stretch.fits(self, start: Int, end: Int) -> Bool {
   @original < start + @offset and @size > 0 and start + @offset + @size <= end
 }
 
-spec fn Stretch.has(self, offset: Int) -> Bool { @offset <= offset < @offset + @size }
+pub spec fn Stretch.has(self, offset: Int) -> Bool { @offset <= offset < @offset + @size }
 
 spec fn are_in_order(stretches: [Stretch]) -> Bool {
   every j in 0..stretches.size {

@@ -1,5 +1,6 @@
 // The last pass: a sequential copy of everything that isn't dropped.
 import ./collisions { Collisions }
+import ./extents { without }
 import ./input { ChunkSize, Input }
 import ./output
 import ./runs { Entry }
@@ -48,27 +49,6 @@ fn Copier.copy_past(edit self, input: Input, piece: Checked, drops: [Entry]) {
 
   if position < piece.end { @blocks.add(bytes[position - piece.start..]) }
   @position = max(position, piece.end)
-}
-
-// Cuts `holes` out of `extents`. Both are in position order, and each hole is inside an extent.
-fn without(extents: [Entry], holes: [Entry]) -> List<Entry> {
-  var left = List<Entry>(), next: Size = 0
-  for extent in extents {
-    var start = extent.position
-    end = extent.position + extent.value
-    while holes.get(next) is some(hole) and hole.position < end {
-      if start < hole.position {
-        left.push(Entry { position: start, value: hole.position - start })
-      }
-
-      start = hole.position + hole.value
-      next += 1
-    }
-
-    if start < end { left.push(Entry { position: start, value: end - start }) }
-  }
-
-  left
 }
 
 // Gathers the output into whole blocks, since the system writes fastest at round offsets.

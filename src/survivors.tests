@@ -1,6 +1,6 @@
 import io
 import system { FakeDisk }
-import ./helpers { input_of, piece_of, roomy_outbox, sent_bytes }
+import ./helpers { extents_of, input_of, piece_of, roomy_outbox, sent_bytes }
 import ./output { Outbox }
 
 with Outbox = roomy_outbox(), Fs, Disk, FileInfo, FileControl = FakeDisk.new()
@@ -19,10 +19,6 @@ fn copied(input: Input, drops: [(Size, Size)]) -> Text {
   sent_bytes().into_text_lossy()
 }
 
-fn extents_of(pairs: [(Size, Size)]) -> List<Entry> {
-  pairs.map(((position, value)) => Entry { position, value })
-}
-
 test "everything but the drops is copied, in order" {
   input = input_of("a\nbb\nccc\nd", each(1..12))
   expect copied(input, []) == "a\nbb\nccc\nd"
@@ -36,11 +32,4 @@ test "drops that overlap mean that the file changed" {
     reason: :changed,
     ..,
   }
-}
-
-test "a hole can be at either end of an extent, in its middle, or all of it" {
-  expect without(
-    extents_of([(0, 9), (10, 2), (20, 1)]),
-    extents_of([(0, 1), (4, 2), (8, 1), (10, 2)]),
-  ) == extents_of([(1, 3), (6, 2), (20, 1)])
 }

@@ -2,6 +2,7 @@
 import cores
 import masks
 import ./batches { Layout }
+import ./extents
 import ./groups { Groups }
 import ./input { Comparer, Input, Window }
 import ./pieces { Piece, PieceBits, Stretch }
@@ -59,7 +60,7 @@ pub fn Checked.bytes(self) -> [u8] { @window.bytes_from(@start) }
 
 // Checks only the suspect that runs past the piece's end. The stretches are left to the caller.
 fn check_overhang(input: Input, take piece: Piece) -> Checked {
-  var suspects = extents(piece), mismatches = List<Mismatch>()
+  var suspects = extents.of_piece(piece), mismatches = List<Mismatch>()
   if piece.overhang is some(suspect) {
     (position, original) = (suspect.position, suspect.original)
     var comparer = Comparer(), own = Window()
@@ -74,21 +75,6 @@ fn check_overhang(input: Input, take piece: Piece) -> Checked {
 
   Piece { start, end, window, suspect_count, .. } = take piece
   Checked { start, end, window, suspect_count, suspects, mismatches }
-}
-
-// Returns where the stretches are, with those that touch joined into one.
-fn extents(piece: Piece) -> List<Entry> {
-  var joined = List.filled(piece.stretches.size + 1, Entry { position: 0, value: 0 })
-  var count: Size = 0, start = 0, end = -1
-  for stretch in piece.stretches {
-    is_apart = stretch.offset != end
-    count += Int(is_apart)
-    start = if is_apart { stretch.offset } else { start }
-    end = stretch.offset + stretch.size
-    joined[count - 1] = Entry { position: piece.start + start, value: end - start }
-  }
-
-  copy joined[..count]
 }
 
 // A piece that's waiting for the rest of its batch.
