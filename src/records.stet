@@ -11,6 +11,10 @@ spec fn Input.byte_at(self, contents: [u8], position: Int) -> u8 {
   contents.get(position) else @terminator
 }
 
+pub spec fn Input.has_bytes_at(self, contents: [u8], position: Int, bytes: [u8]) -> Bool {
+  every i in 0..bytes.size { bytes[i] == @byte_at(contents, position + i) }
+}
+
 // Whether a record starts here, or the last one has ended.
 pub spec fn Input.is_boundary(self, contents: [u8], position: Int) -> Bool {
   @byte_at(contents, position - 1) == @terminator
@@ -53,4 +57,52 @@ pub spec fn Input.are_whole_records(self, contents: [u8], start: Int, size: Int)
 
 pub spec fn Input.has_no_first_copy(self, contents: [u8], start: Int, size: Int) -> Bool {
   every position in start..start + size { not @is_first_copy(contents, position) }
+}
+
+// Whether the `size` bytes at `position` are the same as those from an earlier record's start.
+pub spec fn Input.repeats_bytes(
+  self,
+  contents: [u8],
+  original: Int,
+  position: Int,
+  size: Int,
+) -> Bool {
+  0 <= original < position and @is_boundary(contents, original) and every i in 0..size {
+    @byte_at(contents, original + i) == @byte_at(contents, position + i)
+  }
+}
+
+// Why one comparison can do for many records: each has its own original, at the same distance.
+pub proof fn each_record_repeats(
+  input: Input,
+  contents: [u8],
+  original: Int,
+  start: Int,
+  size: Int,
+) {
+  require input.repeats_bytes(contents, original, start, size), size <= u32.max_value()
+  require input.are_whole_records(contents, start, size)
+  claim input.has_no_first_copy(contents, start, size)
+
+  prove every position in start..start + size {
+    if input.is_boundary(contents, position) { input.is_repeat(contents, position) }
+  } by {
+    earlier = position - start + original
+    own_size = input.size_within(contents, position, start + size)
+    prove input.is_boundary(contents, earlier)
+    prove input.are_identical(contents, earlier, position, own_size)
+  }
+}
+
+// The size of the record at `position`, with its terminator, if it ends by `end`.
+spec fn Input.size_within(self, contents: [u8], position: Int, end: Int) -> Int {
+  decreases end - position
+  claim if position < end and @is_boundary(contents, end) {
+    0 < result <= end - position
+      and @is_boundary(contents, position + result)
+      and every at in position..position + result - 1 { @byte_at(contents, at) != @terminator }
+  }
+
+  if position >= end or @byte_at(contents, position) == @terminator { return 1 }
+  1 + @size_within(contents, position + 1, end)
 }

@@ -2,9 +2,9 @@
 import cores
 import masks
 import ./batches { Layout }
-import ./extents
+import ./extents { are_whole, covers }
 import ./groups { Groups }
-import ./input { Comparer, Input, Window }
+import ./input { Comparer, Input, Window, each_record_repeats }
 import ./pieces { Piece, PieceBits, Stretch }
 import ./runs { Entry }
 
@@ -29,6 +29,41 @@ const short_size = 256
 // Suspects that aren't all identical to their originals. Some may be repeats even so.
 pub data Mismatch { position: Size, original: Size, size: Size } where original < position
 
+spec fn reports(mismatches: [Mismatch], position: Int) -> Bool {
+  any mismatch in mismatches {
+    mismatch.position <= position < mismatch.position + mismatch.size
+  }
+}
+
+// Whether a stretch has been compared: it repeats its original, or else it's among `mismatches`.
+spec fn is_compared(
+  input: Input,
+  contents: [u8],
+  start: Int,
+  stretch: Stretch,
+  mismatches: [Mismatch],
+) -> Bool {
+  position = start + stretch.offset
+  input.repeats_bytes(contents, stretch.original, position, stretch.size)
+    or any mismatch in mismatches {
+      mismatch.position == position and mismatch.size == stretch.size
+    }
+}
+
+spec fn are_compared(
+  input: Input,
+  contents: [u8],
+  start: Int,
+  stretches: [Stretch],
+  mismatches: [Mismatch],
+) -> Bool {
+  every stretch in stretches {
+    if stretch.original < start + stretch.offset {
+      is_compared(input, contents, start, stretch, mismatches)
+    }
+  }
+}
+
 pub data Checked {
   start: Size,
   end: Size,
@@ -40,6 +75,56 @@ pub data Checked {
   mismatches: List<Mismatch>,
 }
 
+// Whether it's safe to drop the suspects that aren't mismatches: they're whole records, and none is
+// a first copy. The piece also has the file's bytes, for the copy.
+pub spec fn Checked.is_sound(self, input: Input, contents: [u8]) -> Bool {
+  @is_sound_except(input, contents, [])
+}
+
+// The same, apart from stretches that are yet to be compared.
+spec fn Checked.is_sound_except(self, input: Input, contents: [u8], stretches: [Stretch]) -> Bool {
+  @window.shows_part(input, contents, @start, @end)
+    and are_whole(input, contents, @suspects)
+    and (every stretch in stretches {
+      stretch.fits(@start, @end)
+        and input.are_whole_records(contents, @start + stretch.offset, stretch.size)
+    })
+    and every position: Int {
+      if covers(@suspects, position) and input.is_first_copy(contents, position) {
+        reports(@mismatches, position)
+          or any stretch in stretches { stretch.has(position - @start) }
+      }
+    }
+}
+
+proof fn comparing_makes_sound(input: Input, piece: Checked, stretches: [Stretch]) {
+  claim every contents: List<u8> {
+    if piece.is_sound_except(input, contents, stretches)
+        and are_compared(input, contents, piece.start, stretches, piece.mismatches) {
+      piece.is_sound(input, contents)
+    }
+  } by {
+    prove every stretch in stretches {
+      if input.repeats_bytes(
+        contents,
+        stretch.original,
+        piece.start + stretch.offset,
+        stretch.size,
+      ) {
+        input.has_no_first_copy(contents, piece.start + stretch.offset, stretch.size)
+      }
+    } by {
+      each_record_repeats(
+        input,
+        contents,
+        stretch.original,
+        piece.start + stretch.offset,
+        stretch.size,
+      )
+    }
+  }
+}
+
 pub fn check_alone(
   input: Input,
   take piece: Piece,
@@ -47,12 +132,19 @@ pub fn check_alone(
   edit originals: Window,
 ) -> Checked {
   claim never uses files except [files.read]
+  claim every contents: List<u8> {
+    if succeeds and input.holds(contents) and piece.is_from(input, contents) {
+      result.is_sound(input, contents)
+    }
+  }
 
   pieces: List<[u8]> = [piece.window.bytes_from(piece.start)]
   bytes = HeldBytes { start: piece.start, piece_bits: layout.piece_bits, pieces }
   mismatches = compare_all(input, bytes, piece.stretches, layout.region_bits, edit originals)
+  spec stretches = piece.stretches
   var checked = check_overhang(input, piece)
   checked.mismatches.append(mismatches)
+  proof comparing_makes_sound(input, checked, stretches)
   checked
 }
 
@@ -60,6 +152,14 @@ pub fn Checked.bytes(self) -> [u8] { @window.bytes_from(@start) }
 
 // Checks only the suspect that runs past the piece's end. The stretches are left to the caller.
 fn check_overhang(input: Input, take piece: Piece) -> Checked {
+  claim every contents: List<u8> {
+    if succeeds and input.holds(contents) and piece.is_from(input, contents) {
+      result.is_sound_except(input, contents, piece.stretches)
+    }
+  }
+
+  claim if succeeds { result.start == piece.start }
+
   var suspects = extents.of_piece(piece), mismatches = List<Mismatch>()
   if piece.overhang is some(suspect) {
     (position, original) = (suspect.position, suspect.original)
@@ -138,6 +238,13 @@ fn compare_all(
   bits: Size,
   edit originals: Window,
 ) -> List<Mismatch> {
+  // No stretch is passed over.
+  claim every contents: List<u8> {
+    if succeeds and input.holds(contents) and held.shows(input, contents) {
+      are_compared(input, contents, held.start, stretches, result)
+    }
+  }
+
   var mismatches = List<Mismatch>(), low = Int.max_value(), high = 0
   for stretch in stretches {
     (low, high) = (min(low, stretch.original >> bits), max(high, stretch.original >> bits))
@@ -145,12 +252,29 @@ fn compare_all(
 
   if 0 <= high - low < stretches.size {
     groups = Groups.of(stretches, high - low + 1, stretch => (stretch.original >> bits) - low)
-    for key in 0..=high - low {
+    for key in 0..high - low + 1 {
+      invariant every contents: List<u8> {
+        if input.holds(contents) and held.shows(input, contents) {
+          every done in 0..key {
+            are_compared(input, contents, held.start, groups.members(done), mismatches)
+          }
+        }
+      }
+
       compare(input, held, groups.group(key), edit originals, edit mismatches)
     }
   } else {
     sorted = stretches.sorted_by(stretch => stretch.original)
-    for group in sorted.chunks_by(stretch => stretch.original >> bits) {
+    groups = sorted.chunks_by(stretch => stretch.original >> bits)
+    for index, group in groups {
+      invariant every contents: List<u8> {
+        if input.holds(contents) and held.shows(input, contents) {
+          every done in groups[..index] {
+            are_compared(input, contents, held.start, done, mismatches)
+          }
+        }
+      }
+
       compare(input, held, group, edit originals, edit mismatches)
     }
   }
@@ -161,8 +285,20 @@ fn compare_all(
 // The bytes of pieces that follow one another, from `start` on.
 data HeldBytes { start: Size, piece_bits: PieceBits, pieces: List<[u8]> }
 
+spec fn HeldBytes.shows(self, input: Input, contents: [u8]) -> Bool {
+  every index, bytes in @pieces {
+    input.has_bytes_at(contents, @start + (index << @piece_bits), bytes)
+  }
+}
+
 // Returns the bytes from this offset to the end of its piece.
 inline fn HeldBytes.from(self, offset: u32) -> [u8] {
+  claim every input: Input {
+    every contents: List<u8> {
+      if @shows(input, contents) { input.has_bytes_at(contents, @start + offset, result) }
+    }
+  }
+
   @pieces[Int(offset) >> @piece_bits][Int(offset) & ((1 << @piece_bits) - 1)..]
 }
 
@@ -175,6 +311,13 @@ fn compare(
   edit originals: Window,
   edit mismatches: List<Mismatch>,
 ) {
+  claim (old mismatches).is_prefix_of(mismatches)
+  claim every contents: List<u8> {
+    if succeeds and input.holds(contents) and held.shows(input, contents) {
+      are_compared(input, contents, held.start, stretches, mismatches)
+    }
+  }
+
   if stretches.is_empty() { return }
   var low = input.size, high = 0, total = 0
   for stretch in stretches {
@@ -183,33 +326,60 @@ fn compare(
   }
 
   if high - low <= total + cheap_gap * stretches.size {
-    originals.load(input, low, high - low)
-    find_mismatches(held, stretches, low, originals.bytes_from(low), edit mismatches)
+    start = max(low - 1, 0)
+    originals.load(input, start, high - start)
+    find_mismatches(input, held, stretches, start, originals.bytes_from(start), edit mismatches)
     return
   }
 
   for index, Stretch { original, size, .. } in stretches {
-    originals.load(input, original, size)
-    bytes = originals.bytes_from(original)
-    find_mismatches(held, stretches[index..index + 1], original, bytes, edit mismatches)
+    invariant (old mismatches).is_prefix_of(mismatches)
+    invariant every contents: List<u8> {
+      if input.holds(contents) and held.shows(input, contents) {
+        are_compared(input, contents, held.start, stretches[..index], mismatches)
+      }
+    }
+
+    start = max(original - 1, 0)
+    originals.load(input, start, original + size - start)
+    bytes = originals.bytes_from(start)
+    find_mismatches(input, held, stretches[index..index + 1], start, bytes, edit mismatches)
   }
 }
 
-// `originals` has the file's bytes from `start` on.
+// `originals` has the file's bytes from `start` on. That includes the byte before each original,
+// which shows that it isn't just the end of a longer record.
 simd fn find_mismatches(
+  input: Input,
   held: HeldBytes,
   stretches: [Stretch],
   start: Size,
   originals: [u8],
   edit mismatches: List<Mismatch>,
 ) {
+  claim (old mismatches).is_prefix_of(mismatches)
+  claim every contents: List<u8> {
+    if held.shows(input, contents) and input.has_bytes_at(contents, start, originals) {
+      are_compared(input, contents, held.start, stretches, mismatches)
+    }
+  }
+
   for index, Stretch { original, offset, size } in stretches {
+    invariant (old mismatches).is_prefix_of(mismatches)
+    invariant every contents: List<u8> {
+      if held.shows(input, contents) and input.has_bytes_at(contents, start, originals) {
+        are_compared(input, contents, held.start, stretches[..index], mismatches)
+      }
+    }
+
     if stretches.get(index + prefetch_distance) is some(soon) {
       upcoming = held.from(soon.offset)
       for at in 0..=short_size by cache_line { upcoming.prefetch(min(at, Int(soon.size) - 1)) }
     }
 
-    if not are_equal(originals[original - start..][..size], held.from(offset)[..size]) {
+    at = original - start
+    is_whole = original == 0 or originals[at - 1] == input.terminator
+    if not (is_whole and are_equal(originals[at..][..size], held.from(offset)[..size])) {
       mismatches.push(Mismatch { position: held.start + offset, original, size })
     }
   }

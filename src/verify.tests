@@ -31,6 +31,11 @@ test "only the suspects with identical bytes pass, however the input is cut" {
     == [Entry { position: 9, value: 3 }, Entry { position: 15, value: 2 }]
 }
 
+test "a stretch doesn't pass as a repeat of the end of a longer record" {
+  expect check_range(input_of("ab\nb\n", 4), 0, 5, [suspect_of(3, 1)]).mismatches
+    == [Mismatch { position: 3, original: 1, size: 2 }]
+}
+
 test "an overlap takes two reads, and is dropped as one stretch" {
   export = List.filled_by(100, i => "{i.zero_pad(9)}\n").join("")
   suspects = List.filled_by(100, i => suspect_of(1000 + 10 * i, 10 * i))
