@@ -20,6 +20,7 @@ pub fn Collisions.new() -> Collisions { Collisions {} }
 // with their sizes. It has to be given all of a file's mismatches, each piece's in turn.
 pub fn Collisions.first_copies(edit self, input: Input, mismatches: [Mismatch]) -> List<Entry> {
   claim never uses files except [files.read]
+  claim if succeeds and mismatches.is_empty() { result.is_empty() }
 
   // It returns whole records, and leaves out no first copy.
   claim every contents: List<u8> {

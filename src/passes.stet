@@ -29,7 +29,7 @@ pub fn keep_first(input: Input, temp_folder: Path, plan: Plan, seed: u64) -> Sum
     input.check_unchanged()  // This early look saves printing what would have to be discarded.
     copier = check_and_copy(input, spill, found, plan)
     (dropped, collisions) = (copier.dropped, copier.collisions.count)
-    copier.finish()
+    _ = copier.finish(input)
     input.check_unchanged()
     Summary { records, dropped, collisions, temporary_bytes: spill.peak_bytes() }
   }

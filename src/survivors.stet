@@ -1,6 +1,6 @@
 // The last pass: a sequential copy of everything that isn't dropped.
 import ./collisions { Collisions }
-import ./extents { without }
+import ./extents { are_whole, covers, without }
 import ./input { ChunkSize, Input }
 import ./output
 import ./runs { Entry }
@@ -10,17 +10,73 @@ import ./verify { Checked, cache_line }
 const prefetch_distance = 8
 const prefetch_size = 256
 
+// What a copy has done, as proofs see it.
+pub spec data Transcript { drops: List<Entry>, output: List<u8> }
+
+// Whether the output is all of the file, in order, less whole records that repeat earlier ones.
+pub spec fn Transcript.only_drops_repeats(self, input: Input, contents: [u8]) -> Bool {
+  @is_sound_to(input, contents, contents.size + 1)
+}
+
+spec fn Transcript.is_sound_to(self, input: Input, contents: [u8], end: Int) -> Bool {
+  @output == kept(contents, @drops, end)
+    and rise_to(@drops, end)
+    and can_drop(input, contents, @drops)
+}
+
+// The bytes before `end` that are between the drops.
+spec fn kept(contents: [u8], drops: [Entry], end: Int) -> [u8] {
+  last = drops.last() else return between(contents, 0, end)
+  kept(contents, drops[..drops.size - 1], last.position)
+    + between(contents, last.position + last.value, end)
+}
+
+// The last record can end just past the file, if it has no terminator.
+spec fn between(contents: [u8], start: Int, end: Int) -> [u8] {
+  limit = min(end, contents.size)
+  if 0 <= start <= limit { contents[start..limit] } else { [] }
+}
+
+// Whether each drop ends before the next begins, and the last by `end`.
+spec fn rise_to(drops: [Entry], end: Int) -> Bool {
+  every index, drop in drops {
+    drop.position + drop.value <= (drops.get(index + 1)?.position else end)
+  }
+}
+
+spec fn can_drop(input: Input, contents: [u8], drops: [Entry]) -> Bool {
+  are_whole(input, contents, drops)
+    and every drop in drops { input.has_no_first_copy(contents, drop.position, drop.value) }
+}
+
 // Takes the pieces in position order, so that their drops make one rising stream.
 pub type Copier {
   position: Size = 0,  // all that's before this has been copied or dropped
   pub readonly dropped: Int = 0,
   pub readonly collisions: Collisions = Collisions(),
   blocks: BlockSender,
+  drops: ProofOnly<List<Entry>> = proof_only([]),
+}
+
+pub spec fn Copier.is_sound(self, input: Input, contents: [u8]) -> Bool {
+  Transcript { drops: @drops, output: @blocks.added() }.is_sound_to(input, contents, @position)
 }
 
 pub fn Copier.new(block_size: ChunkSize) -> Copier { Copier { blocks: BlockSender { block_size } } }
 
 pub fn Copier.add(edit self, input: Input, piece: Checked) {
+  claim every contents: List<u8> {
+    if succeeds
+        and input.holds(contents)
+        and (old self).is_sound(input, contents)
+        and piece.is_sound(input, contents) {
+      @is_sound(input, contents)
+    }
+  }
+
+  // Without a collision, every suspect is dropped.
+  claim if succeeds and piece.mismatches.is_empty() { @drops == old @drops + piece.suspects }
+
   first_copies = @collisions.first_copies(input, piece.mismatches)
   @dropped += piece.suspect_count - first_copies.size
   if first_copies.is_empty() {
@@ -30,12 +86,42 @@ pub fn Copier.add(edit self, input: Input, piece: Checked) {
   }
 }
 
-pub fn Copier.finish(take self) { @blocks.finish() }
+pub fn Copier.finish(take self, input: Input) -> ProofOnly<Transcript> {
+  require input.size <= @position <= input.size + 1
+  claim every contents: List<u8> {
+    if succeeds and contents.size == input.size and @is_sound(input, contents) {
+      result.only_drops_repeats(input, contents)
+    }
+  }
+
+  @blocks.flush()
+  proof_only(Transcript { drops: @drops, output: @blocks.sent })
+}
 
 fn Copier.copy_past(edit self, input: Input, piece: Checked, drops: [Entry]) {
+  claim if succeeds { @drops == old @drops + drops }
+  claim every contents: List<u8> {
+    if succeeds
+        and (old self).is_sound(input, contents)
+        and contents.size == input.size
+        and piece.window.shows_part(input, contents, piece.start, piece.end)
+        and can_drop(input, contents, drops) {
+      @is_sound(input, contents)
+    }
+  }
+
   bytes = piece.bytes()
   var position = @position
   for index, drop in drops {
+    invariant @drops == old @drops + drops[..index]
+    invariant every contents: List<u8> {
+      if (old self).is_sound(input, contents)
+          and contents.size == input.size
+          and piece.window.shows_part(input, contents, piece.start, piece.end) {
+        @blocks.added() == kept(contents, @drops, position) and rise_to(@drops, position)
+      }
+    }
+
     if drops.get(index + prefetch_distance) is some(soon) {
       after = soon.position + soon.value - piece.start
       for at in 0..prefetch_size by cache_line { bytes.prefetch(after + at) }
@@ -44,6 +130,7 @@ fn Copier.copy_past(edit self, input: Input, piece: Checked, drops: [Entry]) {
     // Drops are whole records, so they overlap only if the records moved between two reads.
     if drop.position < position { fail input.changed_error() }
     @blocks.add(bytes[position - piece.start..drop.position - piece.start])
+    @drops = proof_only(@drops + [drop])
     position = drop.position + drop.value
   }
 
@@ -52,14 +139,24 @@ fn Copier.copy_past(edit self, input: Input, piece: Checked, drops: [Entry]) {
 }
 
 // Gathers the output into whole blocks, since the system writes fastest at round offsets.
-type BlockSender { block_size: ChunkSize, block: List<u8> = [] }
+type BlockSender {
+  block_size: ChunkSize,
+  block: List<u8> = [],
+  sent: ProofOnly<List<u8>> = proof_only([]),  // only `flush` changes this
+}
+
+spec fn BlockSender.added(self) -> [u8] { @sent + @block }
 
 inline fn BlockSender.add(edit self, bytes: [u8]) {
+  claim if succeeds { @added() == (old self).added() + bytes }
+
   var rest = bytes
   while @block.size + rest.size >= @block_size {
+    invariant @added() + rest == (old self).added() + bytes
+
     room = @block_size - @block.size
     @block.extend(rest[..room])
-    output.send(@block.take())
+    @flush()
     @block.reserve_exact(@block_size)
     rest = rest[room..]
   }
@@ -67,4 +164,15 @@ inline fn BlockSender.add(edit self, bytes: [u8]) {
   @block.extend(rest)
 }
 
-fn BlockSender.finish(take self) { output.send(@block) }
+fn BlockSender.flush(edit self) {
+  // What proofs take to have been sent really is, once.
+  claim output.send.calls.size <= 1
+  claim if succeeds {
+    @block.is_empty()
+      and @sent == (old self).added()
+      and any output.send(block) returned _ { @sent == old @sent + block }
+  }
+
+  @sent = proof_only(@sent + @block)
+  output.send(@block.take())
+}

@@ -15,7 +15,7 @@ fn copied(input: Input, drops: [(Size, Size)]) -> Text {
     copier.add(input, Checked { start, end, window, suspect_count: 0, suspects, mismatches: [] })
   }
 
-  copier.finish()
+  _ = copier.finish(input)
   sent_bytes().into_text_lossy()
 }
 
