@@ -3,23 +3,37 @@ import cores
 import ./batches { Job, Layout, Schedule }
 import ./fingerprints { Scheme }
 import ./input { Input, Window }
+import ./output
 import ./pieces { Piece, Spans, Workspace }
 import ./plan { Plan }
 import ./runs { Run }
 import ./spill { BlockPool, Blocks, Spill }
-import ./survivors { Copier }
+import ./survivors { Copier, Transcript }
 import ./suspects { Partitions }
-import ./verify { Checked, Held }
+import ./verify { Checked, Held, are_ready, are_sound }
 
 pub data Summary {
   records: Int,
   dropped: Int,
   collisions: Int,  // the suspects that differed from their originals
   temporary_bytes: Int,
+  transcript: ProofOnly<Transcript>,
 }
 
 // Sends the first copy of each record to the output. If it fails, discard what it has sent.
 pub fn keep_first(input: Input, temp_folder: Path, plan: Plan, seed: u64) -> Summary {
+  // A record is dropped only if an earlier one is identical, and the rest keep their order and
+  // their bytes. That holds whatever the fingerprints are, and whatever the temporary file gives
+  // back.
+  claim every contents: List<u8> {
+    if succeeds and input.holds(contents) { result.transcript.only_drops_repeats(input, contents) }
+  }
+
+  // Nothing goes to the output but what's in the transcript, and only the temporary file is
+  // written.
+  claim never uses output.Outbox except [survivors.BlockSender.flush]
+  claim never uses files except [files.read, Spill.create, Spill.store]
+
   with Blocks = BlockPool(), Spares = SparePool {} {
     spill = Spill.create(temp_folder, plan.block_size)
     scheme = Scheme { seed, bits: plan.fingerprint_bits }
@@ -29,26 +43,27 @@ pub fn keep_first(input: Input, temp_folder: Path, plan: Plan, seed: u64) -> Sum
     input.check_unchanged()  // This early look saves printing what would have to be discarded.
     copier = check_and_copy(input, spill, found, plan)
     (dropped, collisions) = (copier.dropped, copier.collisions.count)
-    _ = copier.finish(input)
+    transcript = copier.finish(input)
     input.check_unchanged()
-    Summary { records, dropped, collisions, temporary_bytes: spill.peak_bytes() }
+    Summary { records, dropped, collisions, temporary_bytes: spill.peak_bytes(), transcript }
   }
 }
 
 // The copy follows close behind the check, so it uses the bytes that were read for that.
 fn check_and_copy(input: Input, spill: Spill, take found: List<Run>, plan: Plan) -> Copier {
+  claim never uses files except [files.read]
+  claim every contents: List<u8> {
+    if succeeds and input.holds(contents) { result.is_sound(input, contents) }
+  }
+
   var schedule = Schedule(Spans(found), plan.layout)
   var progress = Progress { copier: Copier(plan.output_block_size) }
   loop {
-    (progress, schedule) = cores.fold_stream(
-      schedule,
-      (edit dealing) => dealing.next(input, spill),
-      :in_order,
-      progress,
-      job => run_job(input, job, plan.layout),
-      (edit so_far, take outcome) => so_far.add(input, outcome),
-    )
+    invariant every contents: List<u8> {
+      if input.holds(contents) { progress.is_sound(input, contents) }
+    }
 
+    (progress, schedule) = run_to_pause(input, spill, schedule, progress, plan.layout)
     progress.copy_waiting(input, progress.waiting.size)
     if progress.held.is_empty() { return progress.copier }
     progress.waiting = verify.check_batch(input, progress.held.take(), plan.layout)
@@ -56,9 +71,44 @@ fn check_and_copy(input: Input, spill: Spill, take found: List<Run>, plan: Plan)
   }
 }
 
+// Runs jobs on all cores, until the end of a batch or of the input.
+fn run_to_pause(
+  input: Input,
+  spill: Spill,
+  take schedule: Schedule,
+  take progress: Progress,
+  layout: Layout,
+) -> (Progress, Schedule) {
+  claim every contents: List<u8> {
+    if succeeds and input.holds(contents) and progress.is_sound(input, contents) {
+      result.0.is_sound(input, contents)
+    }
+  }
+
+  cores.fold_stream(
+    schedule,
+    (edit dealing) => dealing.next(input, spill),
+    :in_order,
+    progress,
+    job => run_job(input, job, layout),
+    (edit so_far, take outcome) => so_far.add(input, outcome),
+  )
+}
+
 type Outcome = checked(Checked) | held(Held)
 
+spec fn Outcome.is_sound(self, input: Input, contents: [u8]) -> Bool {
+  match self {
+    :checked(piece) => piece.is_sound(input, contents)
+    :held(held) => held.is_ready(input, contents)
+  }
+}
+
 fn run_job(input: Input, job: Job, layout: Layout) -> Outcome {
+  claim every contents: List<u8> {
+    if succeeds and input.holds(contents) { result.is_sound(input, contents) }
+  }
+
   // A batch is read at random, which is quicker in huge pages. Elsewhere they only cost memory.
   if job.is_held { cores.use_huge_pages() }
   var scratch = Spares.take_scratch()
@@ -79,8 +129,23 @@ data Progress {
   held: List<Held> = [],        // the next batch, so far
 }
 
+spec fn Progress.is_sound(self, input: Input, contents: [u8]) -> Bool {
+  @copier.is_sound(input, contents)
+    and are_sound(input, contents, @waiting)
+    and are_ready(input, contents, @held)
+}
+
 // A batch is copied while the next is read, which takes over its memory a piece at a time.
 fn Progress.add(edit self, input: Input, take outcome: Outcome) {
+  claim every contents: List<u8> {
+    if succeeds
+        and input.holds(contents)
+        and (old self).is_sound(input, contents)
+        and outcome.is_sound(input, contents) {
+      @is_sound(input, contents)
+    }
+  }
+
   match take outcome {
     :held(held) => {
       @copy_waiting(input, min(1, @waiting.size))
@@ -94,10 +159,33 @@ fn Progress.add(edit self, input: Input, take outcome: Outcome) {
 }
 
 fn Progress.copy_waiting(edit self, input: Input, count: Size) {
-  for _ in 0..count { @copy_piece(input, @waiting.remove(@waiting.size - 1)) }
+  claim every contents: List<u8> {
+    if succeeds and input.holds(contents) and (old self).is_sound(input, contents) {
+      @is_sound(input, contents)
+    }
+  }
+
+  for _ in 0..count {
+    invariant every contents: List<u8> {
+      if input.holds(contents) and (old self).is_sound(input, contents) {
+        @is_sound(input, contents)
+      }
+    }
+
+    @copy_piece(input, @waiting.remove(@waiting.size - 1))
+  }
 }
 
 fn Progress.copy_piece(edit self, input: Input, take piece: Checked) {
+  claim every contents: List<u8> {
+    if succeeds
+        and input.holds(contents)
+        and (old self).is_sound(input, contents)
+        and piece.is_sound(input, contents) {
+      @is_sound(input, contents)
+    }
+  }
+
   @copier.add(input, piece)
   Spares.return_window(piece.window)
 }

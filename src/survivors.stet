@@ -59,6 +59,8 @@ pub type Copier {
 }
 
 pub spec fn Copier.is_sound(self, input: Input, contents: [u8]) -> Bool {
+  opaque
+
   Transcript { drops: @drops, output: @blocks.added() }.is_sound_to(input, contents, @position)
 }
 

@@ -78,6 +78,8 @@ pub data Checked {
 // Whether it's safe to drop the suspects that aren't mismatches: they're whole records, and none is
 // a first copy. The piece also has the file's bytes, for the copy.
 pub spec fn Checked.is_sound(self, input: Input, contents: [u8]) -> Bool {
+  opaque
+
   @is_sound_except(input, contents, [])
 }
 
@@ -185,6 +187,8 @@ pub type Held { piece: Checked, lanes: Groups, stretches: ProofOnly<List<Stretch
 
 // Whether the piece will be sound once its stretches have been compared.
 pub spec fn Held.is_ready(self, input: Input, contents: [u8]) -> Bool {
+  opaque
+
   @piece.is_sound_except(input, contents, @stretches)
 }
 
