@@ -47,7 +47,7 @@ pub fn Spans.next(edit self, input: Input, spill: Spill, bits: PieceBits) -> Spa
     // Another core may have used each reader last.
     @readers.prefetch(index + 2 * lookahead)
     if @readers.get(index + lookahead) is some(soon) { soon.prefetch() }
-    @readers[index].each_below(spill, end, entry => suspects.push(entry))
+    @readers[index].read_below(spill, end, edit suspects)
   }
 
   @last_count = suspects.size

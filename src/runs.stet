@@ -5,7 +5,9 @@
 //   high 40 bits  its value
 //
 // If either doesn't fit, that word is all ones, and the gap and the value follow as a word each.
-import ./spill { Block, Spill }
+part encoding
+
+import ./spill { Block, Spill, blocks_read_back }
 
 pub const max_entry_size = 24
 
@@ -25,12 +27,18 @@ pub type Run {
   tail: List<u8> = [],
   last_position: Size = 0,
   pub readonly count: Size = 0,
+  pub readonly entries: ProofOnly<List<Entry>> = proof_only([]),
 }
+  claim bytes_of(@blocks) + @tail == encoded(@entries)
+  claim is_rising(@entries)
+    and @count == @entries.size
+    and @last_position == last_position(@entries)
 
 pub fn Run.new() -> Run { Run {} }
 
 pub inline fn Run.push(edit self, spill: Spill, entry: Entry) {
   require entry.position > @last_position or @count == 0
+  claim if succeeds { @entries == old @entries + [entry] }
 
   gap = entry.position - @last_position
   if gap < gap_mask and entry.value < value_limit {
@@ -38,17 +46,23 @@ pub inline fn Run.push(edit self, spill: Spill, entry: Entry) {
     @tail.put_le64((u64(entry.value) << gap_bits) | u64(gap))
     @tail.prefetch(@tail.size + 64)  // Hundreds of runs are written in turn.
   } else {
-    @push_escaped(spill, gap, entry.value)
+    if @tail.size + max_entry_size > spill.block_size { @store_tail(spill) }
+    put_escaped(edit @tail, gap, entry.value)
   }
 
   @last_position = entry.position
   @count += 1
+  @entries = proof_only(@entries + [entry])
 }
 
 // Like a `push` of each, but faster.
 pub fn Run.push_all(edit self, spill: Spill, entries: [Entry]) {
+  claim if succeeds { @entries == old @entries + entries }
+
   var done: Size = 0
   while done < entries.size {
+    invariant done <= entries.size and @entries == old @entries + entries[..done]
+
     @push(spill, entries[done])
     done += 1
     done += @push_words(entries[done..].first_items((spill.block_size - @tail.size) / 8))
@@ -57,25 +71,35 @@ pub fn Run.push_all(edit self, spill: Spill, entries: [Entry]) {
 
 // Pushes entries up to the first that isn't one word, and returns how many those are.
 fn Run.push_words(edit self, entries: [Entry]) -> Size {
+  claim result <= entries.size and @entries == old @entries + entries[..result]
+
   start = @tail.size
   @tail.grow_by(8 * entries.size, 0)
   edit words = @tail[start..]
   var last = @last_position, count: Size = 0
-  for entry in entries {
+  for done, entry in entries {
+    spec pushed = old @entries + entries[..done]
+
+    invariant count == done and last == last_position(pushed) and is_rising(pushed)
+    invariant encoded(old @entries) + words[..8 * done] == encoded(pushed)
+
     gap = entry.position - last
     if not (0 < gap < gap_mask and entry.value < value_limit) { break }
     words.store_le64(8 * count, (u64(entry.value) << gap_bits) | u64(gap))
+    prove words[8 * count..8 * count + 8] == entry_bytes(gap, entry.value)
     (last, count) = (entry.position, count + 1)
   }
 
   @tail.truncate(start + 8 * count)
   (@last_position, @count) = (last, @count + count)
+  @entries = proof_only(@entries + entries[..count])
   count
 }
 
-fn Run.push_escaped(edit self, spill: Spill, gap: Size, value: Size) {
-  if @tail.size + max_entry_size > spill.block_size { @store_tail(spill) }
-  for word in [escape, u64(gap), u64(value)] { @tail.put_le64(word) }
+fn put_escaped(edit bytes: List<u8>, gap: Size, value: Size) {
+  bytes.put_le64(escape)
+  bytes.put_le64(u64(gap))
+  bytes.put_le64(u64(value))
 }
 
 fn Run.store_tail(edit self, spill: Spill) {
@@ -85,6 +109,12 @@ fn Run.store_tail(edit self, spill: Spill) {
 
 // Returns the gap and the value at `at`, and where the next entry is.
 inline fn decode(bytes: [u8], at: Size) -> (Size, Size, Size) {
+  claim at < result.2 <= bytes.size
+  claim first_fields(bytes[at..]) is some((gap, value, size))
+    and gap == result.0
+    and value == result.1
+    and at + size == result.2
+
   word = bytes.load_le64(at)
   if word != escape { return (Int(word & gap_mask), Int(word >> gap_bits), at + 8) }
   (Int(bytes.load_le64(at + 8)), Int(bytes.load_le64(at + 16)), at + max_entry_size)
@@ -98,12 +128,33 @@ pub type Reader {
   position: Size = 0,
 }
 
+spec fn Reader.later_bytes(self) -> [u8] { bytes_of(@blocks_left.reversed()) + @tail }
+
+// The entries that are still to be read.
+pub spec fn Reader.remaining(self) -> [Entry] {
+  opaque
+
+  decoded(@bytes[min(@at, @bytes.size)..] + @later_bytes(), @position)
+}
+
 pub fn Run.into_reader(take self) -> Reader {
+  // What's read is what was pushed.
+  claim result.remaining() == @entries
+
+  proof entries_read_back(@entries, [])
   Reader { blocks_left: @blocks.reversed(), tail: @tail }
 }
 
 pub inline fn Reader.next(edit self, spill: Spill) -> Entry? {
+  claim if succeeds and blocks_read_back() {
+    match result {
+      some(entry) => (old self).remaining() == [entry] + @remaining()
+      none => (old self).remaining().is_empty() and @remaining().is_empty()
+    }
+  }
+
   if @at == @bytes.size and not @refill(spill) { return none }
+  proof more_bytes_follow(@bytes[min(@at, @bytes.size)..], @later_bytes())
   (gap, value, next) = decode(@bytes, @at)
   (@position, @at) = (@position + gap, next)
   Entry { position: @position, value }
@@ -111,12 +162,24 @@ pub inline fn Reader.next(edit self, spill: Spill) -> Entry? {
 
 // Replaces `entries` with the next block's, or returns false at the end of the run.
 pub fn Reader.next_block(edit self, spill: Spill, edit entries: List<Entry>) -> Bool {
+  claim if succeeds and blocks_read_back() {
+    if result {
+      (old self).remaining() == entries + @remaining()
+    } else {
+      (old self).remaining().is_empty()
+    }
+  }
+
   if @at == @bytes.size and not @refill(spill) { return false }
   bytes = @bytes[@at..]
   entries.grow_to(bytes.size / 8, Entry { position: 0, value: 0 })
   edit places = entries[..]
   var position = @position, at: Size = 0, count: Size = 0
   while at < bytes.size {
+    invariant at <= bytes.size and count <= places.size
+    invariant places[..count] + decoded(bytes[at..] + @later_bytes(), position) == @remaining()
+
+    proof more_bytes_follow(bytes[at..], @later_bytes())
     (gap, value, next) = decode(bytes, at)
     (position, at) = (position + gap, next)
     places[count] = Entry { position, value }
@@ -133,19 +196,34 @@ pub inline fn Reader.prefetch(self) {
   for line in 0..3 { @bytes.prefetch(@at + 64 * line) }
 }
 
-// Reads the entries whose positions are below `end`, and passes each to `visit`.
-pub inline fn Reader.each_below<E>(edit self, spill: Spill, end: Int, visit: fn(Entry) fails E) {
+// Reads the entries whose positions are below `end`, and adds them to `entries`.
+pub inline fn Reader.read_below(edit self, spill: Spill, end: Int, edit entries: List<Entry>) {
+  claim (old entries).is_prefix_of(entries)
+  claim every entry in entries[old entries.size..] { entry.position < end }
+  claim if succeeds and blocks_read_back() {
+    old entries + (old self).remaining() == entries + @remaining()
+      and if @remaining().first() is some(unread) { unread.position >= end }
+  }
+
   var position = @position, at = @at
   loop {
+    invariant (old entries).is_prefix_of(entries)
+    invariant every entry in entries[old entries.size..] { entry.position < end }
+    invariant if blocks_read_back() {
+      old entries + (old self).remaining()
+        == entries + decoded(@bytes[min(at, @bytes.size)..] + @later_bytes(), position)
+    }
+
     if at == @bytes.size {
       at = 0
       if not @refill(spill) { break }
     }
 
     (gap, value, next) = decode(@bytes, at)
+    proof more_bytes_follow(@bytes[at..], @later_bytes())
     if position + gap >= end { break }
     (position, at) = (position + gap, next)
-    visit(Entry { position, value })
+    entries.push(Entry { position, value })
   }
 
   (@position, @at) = (position, at)
@@ -153,6 +231,11 @@ pub inline fn Reader.each_below<E>(edit self, spill: Spill, end: Int, visit: fn(
 
 // Returns false at the end of the run.
 fn Reader.refill(edit self, spill: Spill) -> Bool {
+  claim if succeeds { @at == 0 and result == (@bytes.size > 0) }
+  claim if succeeds and blocks_read_back() {
+    @bytes + @later_bytes() == (old self).later_bytes() and (result or @later_bytes().is_empty())
+  }
+
   @bytes = if @blocks_left.pop() is some(block) { spill.withdraw(block) } else { @tail.take() }
   @at = 0
   not @bytes.is_empty()

@@ -22,7 +22,7 @@ test "a run can be read up to one position after another" (gaps: List<u32>, step
   var reader = run_of(spill, entries).into_reader(), start = 0
   for end in [0, Int(step), Int(step) + 1, 3 * Int(step) + 1, 1 << 56] {
     var found = List<Entry>()
-    reader.each_below(spill, end, entry => found.push(entry))
+    reader.read_below(spill, end, edit found)
     expect found == entries.filter(entry => start <= entry.position < end)
     start = end
   }

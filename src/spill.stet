@@ -42,7 +42,14 @@ pub fn BlockPool.peak(self) -> Size { @is_used.size }
 pub locked port Blocks = BlockPool { allocate, release, peak }
 
 pub type Spill { file: io.File, pub readonly block_size: Size }
-pub type Block { number: Size, size: Size }
+
+pub type Block { number: Size, size: Size, pub readonly bytes: ProofOnly<List<u8>> }
+  claim @bytes.size == @size and @size > 0
+
+// Whether each block so far has come back as it was stored. Claims about runs take this as given.
+pub spec fn blocks_read_back() -> Bool {
+  every Spill.withdraw(_, block) returned bytes { bytes == block.bytes }
+}
 
 // The file has no name, so its space is freed however the program ends.
 pub fn Spill.create(folder: Path, block_size: Size) -> Spill {
@@ -50,11 +57,12 @@ pub fn Spill.create(folder: Path, block_size: Size) -> Spill {
 }
 
 pub fn Spill.store(self, bytes: [u8]) -> Block {
-  require bytes.size <= @block_size
+  require 0 < bytes.size <= @block_size
+  claim if succeeds { result.bytes == bytes }
 
   number = Blocks.allocate()
   @file.write_at(number * @block_size, bytes)
-  Block { number, size: bytes.size }
+  Block { number, size: bytes.size, bytes: proof_only(bytes) }
 }
 
 // Returns a block's bytes, and frees its space.
