@@ -2,8 +2,9 @@
 import ./batches { Layout }
 import ./fingerprints { FingerprintBits }
 import ./input { ChunkSize }
+import ./originals { SlotCount }
 import ./runs { word_value_bits }
-import ./suspects { PartitionBits, SlotCount }
+import ./suspects { PartitionBits }
 
 pub data Plan {
   fingerprint_bits: FingerprintBits,

@@ -1,32 +1,65 @@
 // Finds the suspects: the records whose fingerprint an earlier record has too.
+part proofs/suspects
+
 import cores
 import ./merge { merge_into_run }
-import ./runs { Entry, Run }
-import ./spill { Spill }
+import ./originals { History, Originals, SlotCount, is_paired, is_repeated }
+import ./runs { Entry, Run, is_rising }
+import ./spill { Spill, blocks_read_back }
 
 // What doesn't fit in a table is divided 16 ways.
 const overflow_bits = 4
 
-// How many entries ahead a slot is prefetched.
-const lookahead = 12
-
-const bucket_size = 4
-
 pub type PartitionBits = Int where 0 <= it <= 8
-pub type SlotCount = Size where it >= 2
 
 // Divides entries by the low bits of their values, which are fingerprints. Those bits are the same
 // throughout a partition, so only the rest are stored.
 pub type Partitions { bits: PartitionBits, runs: List<Run> }
 
+// Whether the partitions have just these entries.
+pub spec fn Partitions.divide(self, entries: [Entry], bits: PartitionBits) -> Bool {
+  @bits == bits
+    and @runs.size == 1 << bits
+    and every index, run in @runs { run.entries == share(entries, bits, index) }
+}
+
+// What one partition gets of these entries.
+spec fn share(entries: [Entry], bits: PartitionBits, index: Int) -> [Entry] {
+  entries
+    .filter(entry => split(entry.value, bits).0 == index)
+    .map(entry => Entry { position: entry.position, value: split(entry.value, bits).1 })
+}
+
+// Whether each entry with a repeated fingerprint has a suspect in `found`.
+pub spec fn pairs_repeats(entries: [Entry], found: [Entry]) -> Bool {
+  every entry in entries {
+    if is_repeated(entries, entry) { is_paired(entries, found, entry) }
+  }
+}
+
+pub spec fn all_entries(runs: [Run]) -> [Entry] { runs.flat_map(run => run.entries) }
+
 pub fn Partitions.new(bits: PartitionBits) -> Partitions {
+  claim result.divide([], bits)
+
   Partitions { bits, runs: List.filled(1 << bits, Run()) }
 }
 
 pub fn Partitions.add_all(edit self, spill: Spill, entries: [Entry]) {
+  claim @bits == old @bits and @runs.size == old @runs.size
+  claim if succeeds {
+    every index, run in @runs {
+      run.entries == (old @runs)[index].entries + share(entries, @bits, index)
+    }
+  }
+
   bits = @bits
   edit runs = @runs[..]
-  for entry in entries {
+  for done, entry in entries {
+    invariant every index, run in runs {
+      run.entries == (old @runs)[index].entries + share(entries[..done], bits, index)
+    }
+
     (index, rest) = split(entry.value, bits)
     runs[index].push(spill, Entry { position: entry.position, value: rest })
   }
@@ -62,6 +95,8 @@ fn by_partition(take segments: List<Partitions>) -> List<List<Run>> {
 }
 
 fn split(fingerprint: Size, bits: PartitionBits) -> (Size, Size) {
+  claim result.0 < 1 << bits and (result.1 << bits) + result.0 == fingerprint
+
   (fingerprint & ((1 << bits) - 1), fingerprint >> bits)
 }
 
@@ -69,14 +104,54 @@ fn split(fingerprint: Size, bits: PartitionBits) -> (Size, Size) {
 // the latest earlier record with its fingerprint. That's nearer than the first, so originals are
 // closer together. The partition's runs are in position order, so nothing is sorted.
 pub fn find(spill: Spill, take partition: List<Run>, max_slots: SlotCount) -> Run {
+  // Every repeat is found, however often the table overflows.
+  claim if succeeds and blocks_read_back() and is_rising(all_entries(partition)) {
+    pairs_repeats(all_entries(partition), result.entries)
+  }
+
   var overflow = Partitions(overflow_bits)
-  found = sift(spill, partition, max_slots, edit overflow)
-  if overflow.count() == 0 { return found }
+  (found, history) = sift(spill, partition, max_slots, edit overflow)
+  if overflow.count() == 0 {
+    prove if blocks_read_back() and is_rising(history.seen) {
+      pairs_repeats(history.rejected, found.entries)
+    } by {
+      partitions_keep_repeats_together(history.rejected, overflow_bits, found.entries)
+    }
+
+    return found
+  }
 
   // Each level takes bits off the fingerprints, so the recursion is shallow.
   var parts: List<Run> = [found]
-  for part in take overflow.into_runs() { parts.push(find(spill, [part], max_slots)) }
-  merge_into_run(spill, parts)
+  spec shares = overflow.runs
+  for done, part in take overflow.into_runs() {
+    invariant parts.size == done + 1 and parts[0].entries == history.found
+    invariant every index in 0..done {
+      if blocks_read_back() {
+        pairs_repeats(shares[index].entries, parts[index + 1].entries)
+      }
+    }
+
+    parts.push(find(spill, [part], max_slots))
+  }
+
+  spec sources = parts
+  merged = merge_into_run(spill, parts)
+  prove if blocks_read_back() and is_rising(history.seen) {
+    pairs_repeats(history.rejected, merged.entries)
+  } by {
+    prove every part in sources {
+      every suspect in part.entries { merged.entries.has(suspect) }
+    }
+
+    prove every index, run in shares { pairs_repeats(run.entries, merged.entries) } by {
+      prove pairs_repeats(run.entries, sources[index + 1].entries)
+    }
+
+    partitions_keep_repeats_together(history.rejected, overflow_bits, merged.entries)
+  }
+
+  merged
 }
 
 // Returns the suspects for as many fingerprints as fit in one table. Every entry that has another
@@ -86,103 +161,37 @@ fn sift(
   take partition: List<Run>,
   max_slots: SlotCount,
   edit overflow: Partitions,
-) -> Run {
-  var originals = Originals(min(partition.sum(run => run.count), max_slots))
+) -> (Run, ProofOnly<History>) {
+  proved require overflow.divide([], overflow_bits)
+  claim if succeeds {
+    result.0.entries == result.1.found and overflow.divide(result.1.rejected, overflow_bits)
+  }
+
+  claim if succeeds and blocks_read_back() { result.1.seen == all_entries(partition) }
+  claim if succeeds and is_rising(result.1.seen) { result.1.is_complete() }
+
+  var latest = Originals(min(partition.sum(run => run.count), max_slots), max_slots)
   var found = Run(), entries = List<Entry>(), rejected = List<Entry>()
-  for run in take partition {
+  spec runs = partition
+  for done, run in take partition {
+    invariant found.entries == latest.history.found
+      and overflow.divide(latest.history.rejected, overflow_bits)
+    invariant if blocks_read_back() { latest.history.seen == all_entries(runs[..done]) }
+
     var reader = run.into_reader()
     while reader.next_block(spill, edit entries) {
-      originals.make_room(entries.size, max_slots)
-      suspect_count = originals.sift_block(edit entries, edit rejected)
+      invariant found.entries == latest.history.found
+        and overflow.divide(latest.history.rejected, overflow_bits)
+      invariant if blocks_read_back() {
+        latest.history.seen + reader.remaining() == all_entries(runs[..=done])
+      }
+
+      latest.make_room(entries.size)
+      suspect_count = latest.sift_block(edit entries, edit rejected)
       found.push_all(spill, entries[..suspect_count])
       overflow.add_all(spill, rejected)
-      rejected.clear()
     }
   }
 
-  found
-}
-
-// A hash table of the latest position of each fingerprint. A bucket is searched all at once, and
-// seldom spills into the next, so there's hardly a branch to mispredict.
-type Originals { buckets: List<Bucket>, used: Size = 0 }
-
-// A key is one more than a fingerprint, or 0 in an empty slot. The slots are filled in order.
-data Bucket { keys: [u64; bucket_size], positions: [Size; bucket_size] }
-
-fn Originals.new(slots: Size) -> Originals {
-  empty = Bucket { keys: [0; bucket_size], positions: [0; bucket_size] }
-  Originals { buckets: List.filled(bucket_count(slots), empty) }
-}
-
-// It's rounded down to a power of two.
-fn bucket_count(slots: Size) -> Size { 1 << u64(slots / (2 * bucket_size)).bit_width() }
-
-// Returns the bucket and the slot that have this key, or else the empty slot where it belongs.
-inline fn place_of(buckets: [Bucket], key: u64) -> (Size, Size) {
-  var at = home(buckets, key)
-  loop {
-    keys = buckets[at].keys
-    var hits: u64 = 0
-    for slot in 0..bucket_size {
-      hits |= if (keys[slot] == key) | (keys[slot] == 0) { u64(1) << slot } else { 0 }
-    }
-
-    if hits != 0 { return (at, hits.trailing_zeros()) }
-    at = (at + 1) & (buckets.size - 1)
-  }
-}
-
-// Fingerprints are random already, so they aren't hashed again.
-inline fn home(buckets: [Bucket], key: u64) -> Size { Int.wrap(key) & (buckets.size - 1) }
-
-// Grows the table, as far as it may, so that it's at most 2/3 full with `more` new fingerprints.
-fn Originals.make_room(edit self, more: Size, max_slots: SlotCount) {
-  wanted = min(3 * (@used + more), max_slots)
-  if bucket_count(wanted) <= @buckets.size { return }
-  var larger = Originals(wanted).buckets
-  move_keys(@buckets, edit larger)
-  @buckets = larger
-}
-
-simd fn move_keys(from: [Bucket], edit to: [Bucket]) {
-  for bucket in from {
-    for index, key in bucket.keys {
-      if key == 0 { break }
-      (at, slot) = place_of(to, key)
-      to[at].keys[slot] = key
-      to[at].positions[slot] = bucket.positions[index]
-    }
-  }
-}
-
-// Moves the suspects to the start of `entries`, and returns how many there are. It rejects a new
-// fingerprint only at the table's full size, so it rejects all of that fingerprint's entries.
-simd fn Originals.sift_block(edit self, edit entries: [Entry], edit rejected: List<Entry>) -> Size {
-  edit buckets = @buckets[..]
-  max_used = buckets.size * bucket_size * 3 / 4
-  var used = @used, count: Size = 0
-  for index in 0..entries.size {
-    if entries.get(index + lookahead) is some(soon) {
-      buckets.prefetch(home(buckets, u64(soon.value) + 1))
-    }
-
-    Entry { position, value } = entries[index]
-    key = u64(value) + 1
-    (at, slot) = place_of(buckets, key)
-    edit bucket = buckets[at]
-    is_new = bucket.keys[slot] == 0
-    if used == max_used and is_new {
-      rejected.push(Entry { position, value })
-      continue
-    }
-
-    entries[count] = Entry { position, value: position - bucket.positions[slot] }
-    bucket.keys[slot] = key
-    bucket.positions[slot] = position
-    (used, count) = (used + Int(is_new), count + Int(not is_new))
-  }
-
-  @used = used
-  count
+  (found, latest.history)
 }
