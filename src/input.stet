@@ -83,9 +83,24 @@ pub fn Window.bytes_from(self, position: Size) -> [u8] {
 }
 
 // Like `load`, and makes sure that `padded` has at least `padding` bytes after those that are read.
-pub fn Window.load_padded(edit self, input: Input, position: Size, wanted: Int, padding: Size) {
+// It returns how many it has read.
+pub fn Window.load_padded(
+  edit self,
+  input: Input,
+  position: Size,
+  wanted: Int,
+  padding: Size,
+) -> Size {
+  claim if succeeds { result <= @padded().size }
+  claim every contents: List<u8> {
+    if succeeds and input.holds(contents) {
+      input.has_bytes_at(contents, position, @padded()[..result])
+    }
+  }
+
   @buffer.grow_to(min(wanted, input.size + 1 - position) + padding, 0)
   @load(input, position, wanted)
+  @filled
 }
 
 // The bytes that were read, and then padding, so that vector code can read past their end.

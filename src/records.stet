@@ -46,6 +46,13 @@ pub spec fn Input.is_repeat(self, contents: [u8], position: Int) -> Bool {
   }
 }
 
+// The bytes from here to the next terminator.
+pub spec fn Input.record_from(self, contents: [u8], position: Int) -> [u8] {
+  if not (0 <= position <= contents.size) { return [] }
+  rest = contents[position..]
+  rest[..rest.find_or_end(@terminator)]
+}
+
 // Whether a record starts here that mustn't be dropped.
 pub spec fn Input.is_first_copy(self, contents: [u8], position: Int) -> Bool {
   @is_boundary(contents, position) and not @is_repeat(contents, position)

@@ -14,13 +14,21 @@ pub type PartitionBits = Int where 0 <= it <= 8
 
 // Divides entries by the low bits of their values, which are fingerprints. Those bits are the same
 // throughout a partition, so only the rest are stored.
-pub type Partitions { bits: PartitionBits, runs: List<Run> }
+pub type Partitions {
+  bits: PartitionBits,
+  runs: List<Run>,
+  pub readonly entries: ProofOnly<List<Entry>> = proof_only([]),
+}
 
-// Whether the partitions have just these entries.
-pub spec fn Partitions.divide(self, entries: [Entry], bits: PartitionBits) -> Bool {
+// Whether each partition has just its share of the entries.
+pub spec fn Partitions.are_intact(self, bits: PartitionBits) -> Bool {
   @bits == bits
     and @runs.size == 1 << bits
-    and every index, run in @runs { run.entries == share(entries, bits, index) }
+    and every index, run in @runs { run.entries == share(@entries, bits, index) }
+}
+
+pub spec fn entries_of_all(segments: [Partitions]) -> [Entry] {
+  segments.flat_map(segment => segment.entries)
 }
 
 // What one partition gets of these entries.
@@ -40,18 +48,14 @@ pub spec fn pairs_repeats(entries: [Entry], found: [Entry]) -> Bool {
 pub spec fn all_entries(runs: [Run]) -> [Entry] { runs.flat_map(run => run.entries) }
 
 pub fn Partitions.new(bits: PartitionBits) -> Partitions {
-  claim result.divide([], bits)
+  claim result.are_intact(bits) and result.entries.is_empty()
 
   Partitions { bits, runs: List.filled(1 << bits, Run()) }
 }
 
 pub fn Partitions.add_all(edit self, spill: Spill, entries: [Entry]) {
-  claim @bits == old @bits and @runs.size == old @runs.size
-  claim if succeeds {
-    every index, run in @runs {
-      run.entries == (old @runs)[index].entries + share(entries, @bits, index)
-    }
-  }
+  claim if succeeds { @entries == old @entries + entries and @bits == old @bits }
+  claim if succeeds and (old self).are_intact(@bits) { @are_intact(@bits) }
 
   bits = @bits
   edit runs = @runs[..]
@@ -63,6 +67,8 @@ pub fn Partitions.add_all(edit self, spill: Spill, entries: [Entry]) {
     (index, rest) = split(entry.value, bits)
     runs[index].push(spill, Entry { position: entry.position, value: rest })
   }
+
+  @entries = proof_only(@entries + entries)
 }
 
 pub fn Partitions.count(self) -> Int { @runs.sum(run => run.count) }
@@ -162,9 +168,11 @@ fn sift(
   max_slots: SlotCount,
   edit overflow: Partitions,
 ) -> (Run, ProofOnly<History>) {
-  proved require overflow.divide([], overflow_bits)
+  proved require overflow.entries == [] and overflow.are_intact(overflow_bits)
   claim if succeeds {
-    result.0.entries == result.1.found and overflow.divide(result.1.rejected, overflow_bits)
+    result.0.entries == result.1.found
+      and overflow.entries == result.1.rejected
+      and overflow.are_intact(overflow_bits)
   }
 
   claim if succeeds and blocks_read_back() { result.1.seen == all_entries(partition) }
@@ -175,13 +183,15 @@ fn sift(
   spec runs = partition
   for done, run in take partition {
     invariant found.entries == latest.history.found
-      and overflow.divide(latest.history.rejected, overflow_bits)
+      and overflow.entries == latest.history.rejected
+      and overflow.are_intact(overflow_bits)
     invariant if blocks_read_back() { latest.history.seen == all_entries(runs[..done]) }
 
     var reader = run.into_reader()
     while reader.next_block(spill, edit entries) {
       invariant found.entries == latest.history.found
-        and overflow.divide(latest.history.rejected, overflow_bits)
+        and overflow.entries == latest.history.rejected
+        and overflow.are_intact(overflow_bits)
       invariant if blocks_read_back() {
         latest.history.seen + reader.remaining() == all_entries(runs[..=done])
       }
