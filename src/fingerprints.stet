@@ -3,7 +3,8 @@ part proofs/fingerprints
 
 import cores
 import ./hashing { HashKey, HashState, hash_block, initial_state }
-import ./input { Input, Window }
+import ./input { Input, Window, repeats_are_equal_records }
+import ./originals { is_repeated }
 import ./runs { Entry, is_rising }
 import ./spill { Spill }
 import ./suspects { PartitionBits, Partitions, entries_of_all }

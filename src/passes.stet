@@ -7,9 +7,9 @@ import ./output
 import ./pieces { Piece, Spans, Workspace }
 import ./plan { Plan }
 import ./runs { Run }
-import ./spill { BlockPool, Blocks, Spill }
+import ./spill { BlockPool, Blocks, Spill, blocks_read_back }
 import ./survivors { Copier, Transcript }
-import ./suspects { Partitions }
+import ./suspects { Partitions, all_entries }
 import ./verify { Checked, Held, are_ready, are_sound }
 
 pub data Summary {
@@ -36,10 +36,7 @@ pub fn keep_first(input: Input, temp_folder: Path, plan: Plan, seed: u64) -> Sum
 
   with Blocks = BlockPool(), Spares = SparePool {} {
     spill = Spill.create(temp_folder, plan.block_size)
-    scheme = Scheme { seed, bits: plan.fingerprint_bits }
-    segments = fingerprints.scan(input, spill, scheme, plan.partition_bits, plan.segment_count)
-    records = segments.sum(Partitions.count)
-    found = suspects.find_all(spill, segments, plan.table_slots)
+    (found, records) = find_suspects(input, spill, plan, seed)
     input.check_unchanged()  // This early look saves printing what would have to be discarded.
     copier = check_and_copy(input, spill, found, plan)
     (dropped, collisions) = (copier.dropped, copier.collisions.count)
@@ -47,6 +44,28 @@ pub fn keep_first(input: Input, temp_folder: Path, plan: Plan, seed: u64) -> Sum
     input.check_unchanged()
     Summary { records, dropped, collisions, temporary_bytes: spill.peak_bytes(), transcript }
   }
+}
+
+// Returns the suspects, and the number of records.
+fn find_suspects(input: Input, spill: Spill, plan: Plan, seed: u64) -> (List<Run>, Int) {
+  // Every repeat becomes a suspect, whatever the plan and the seed are.
+  claim every contents: List<u8> {
+    if succeeds and input.holds(contents) and blocks_read_back() {
+      every position in 0..input.size {
+        if input.is_boundary(contents, position) and input.is_repeat(contents, position) {
+          any suspect in all_entries(result.0) {
+            suspect.position == position and suspect.value > 0
+          }
+        }
+      }
+    }
+  }
+
+  scheme = Scheme { seed, bits: plan.fingerprint_bits }
+  segments = fingerprints.scan(input, spill, scheme, plan.partition_bits, plan.segment_count)
+  proof fingerprints.repeats_share_fingerprints(scheme, input)
+  records = segments.sum(Partitions.count)
+  (suspects.find_all(spill, segments, plan.partition_bits, plan.table_slots), records)
 }
 
 // The copy follows close behind the check, so it uses the bytes that were read for that.

@@ -53,6 +53,45 @@ pub spec fn Input.record_from(self, contents: [u8], position: Int) -> [u8] {
   rest[..rest.find_or_end(@terminator)]
 }
 
+// What `is_repeat` means, said another way.
+pub proof fn repeats_are_equal_records(input: Input) {
+  claim every contents: List<u8> {
+    every position in 0..contents.size {
+      input.is_repeat(contents, position) == any earlier in 0..position {
+        input.is_boundary(contents, earlier)
+          and input.record_from(contents, earlier) == input.record_from(contents, position)
+      }
+    }
+  }
+
+  prove every contents: List<u8> {
+    every b in 0..contents.size {
+      every a in 0..b {
+        (input.record_from(contents, a) == input.record_from(contents, b))
+          == any size: Int { input.are_identical(contents, a, b, size) }
+      }
+    }
+  } by {
+    identical_records_are_equal(input, contents, a, b)
+  }
+}
+
+proof fn identical_records_are_equal(input: Input, contents: [u8], a: Size, b: Size) {
+  require a <= contents.size, b <= contents.size, Size.of(contents.size) is not none
+
+  spec (first, second) = (input.record_from(contents, a), input.record_from(contents, b))
+  claim if first == second { input.are_identical(contents, a, b, first.size + 1) }
+  claim every size: Int {
+    if input.are_identical(contents, a, b, size) {
+      first.size == size - 1 and second.size == size - 1
+    }
+  }
+
+  claim every size: Int {
+    if input.are_identical(contents, a, b, size) { first == second }
+  }
+}
+
 // Whether a record starts here that mustn't be dropped.
 pub spec fn Input.is_first_copy(self, contents: [u8], position: Int) -> Bool {
   @is_boundary(contents, position) and not @is_repeat(contents, position)

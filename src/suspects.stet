@@ -76,25 +76,85 @@ pub fn Partitions.count(self) -> Int { @runs.sum(run => run.count) }
 pub fn Partitions.into_runs(take self) -> List<Run> { @runs }
 
 // Returns a run of suspects for each partition, which it finds on all cores.
-pub fn find_all(spill: Spill, take segments: List<Partitions>, max_slots: SlotCount) -> List<Run> {
-  (found, _) = cores.fold_stream(
-    by_partition(segments),
-    (edit left) => left.pop(),
-    :any_order,
-    List<Run>(),
-    (take partition) => find(spill, partition, max_slots),
-    (edit all, take run) => all.push(run),
-  )
+pub fn find_all(
+  spill: Spill,
+  take segments: List<Partitions>,
+  bits: PartitionBits,
+  max_slots: SlotCount,
+) -> List<Run> {
+  spec entries = entries_of_all(old segments)
+  proved require every segment in segments { segment.are_intact(bits) }
+  claim if succeeds and blocks_read_back() and is_rising(entries) {
+    pairs_repeats(entries, all_entries(result))
+  }
+
+  partitions = by_partition(segments, bits)
+  spec given = partitions
+  (found, _) = find_in_each(spill, partitions, max_slots)
+  prove if blocks_read_back() and is_rising(entries) {
+    pairs_repeats(entries, all_entries(found))
+  } by {
+    prove every index in 0..1 << bits { is_searched(given[index], found) }
+    partitions_keep_repeats_together(entries, bits, all_entries(found))
+  }
 
   found
 }
 
+spec fn is_searched(partition: [Run], found: [Run]) -> Bool {
+  if is_rising(all_entries(partition)) { pairs_repeats(all_entries(partition), all_entries(found)) }
+}
+
+spec fn are_searched_but(partitions: [List<Run>], left: [List<Run>], found: [Run]) -> Bool {
+  left.size <= partitions.size
+    and identical(left, partitions[..left.size])
+    and every partition in partitions[left.size..] { is_searched(partition, found) }
+}
+
+// It also returns the partitions that are left, of which there are none.
+fn find_in_each(
+  spill: Spill,
+  take partitions: List<List<Run>>,
+  max_slots: SlotCount,
+) -> (List<Run>, List<List<Run>>) {
+  claim if succeeds and blocks_read_back() { are_searched_but(partitions, result.1, result.0) }
+  claim if succeeds { result.1.is_empty() }
+
+  cores.fold_stream(
+    partitions,
+    (edit left) => left.pop(),
+    :in_order,  // Any order would do, but only this one is known to a proof.
+    List<Run>(),
+    (take partition) => find(spill, partition, max_slots),
+    (edit all, take run) => all.push(run),
+  )
+}
+
 // Regroups the segments' runs, so that there's a list of them for each partition.
-fn by_partition(take segments: List<Partitions>) -> List<List<Run>> {
-  var partitions = List<List<Run>>()
-  for segment in take segments {
-    partitions.grow_to(segment.runs.size, [])
-    for index, run in take segment.runs { partitions[index].push(run) }
+fn by_partition(take segments: List<Partitions>, bits: PartitionBits) -> List<List<Run>> {
+  proved require every segment in segments { segment.are_intact(bits) }
+  claim result.size == 1 << bits
+  claim every index, partition in result {
+    all_entries(partition) == share(entries_of_all(segments), bits, index)
+  }
+
+  var partitions = List.filled(1 << bits, List<Run>())
+  spec given = segments
+  for done, segment in take segments {
+    invariant every index, partition in partitions {
+      all_entries(partition) == share(entries_of_all(given[..done]), bits, index)
+    }
+
+    spec before = partitions
+    for next, run in take segment.runs {
+      invariant every index, partition in partitions {
+        all_entries(partition)
+          == all_entries(before[index])
+            + if index < next { given[done].runs[index].entries } else { [] }
+      }
+
+      partitions[next].push(run)
+    }
   }
 
   partitions

@@ -132,3 +132,18 @@ proof fn record_ends(scheme: Scheme, input: Input, record: OpenRecord, bytes: [u
     entries_are_the_records(scheme, input, record.position + 1, end)
   }
 }
+
+pub proof fn repeats_share_fingerprints(scheme: Scheme, input: Input) {
+  claim every contents: List<u8> { is_rising(scheme.entries(input, contents, 0, input.size)) }
+  claim every contents: List<u8> {
+    entries = scheme.entries(input, contents, 0, input.size)
+    every position in 0..min(input.size, contents.size) {
+      if input.is_boundary(contents, position) and input.is_repeat(contents, position) {
+        any entry in entries { entry.position == position and is_repeated(entries, entry) }
+      }
+    }
+  }
+
+  entries_are_the_records(scheme, input, 0, input.size)
+  repeats_are_equal_records(input)
+}
