@@ -1,7 +1,7 @@
 // Cuts the input into pieces, and works out which stretches of each should repeat earlier bytes.
 import ./input { Input, Suspect, Window }
 import ./runs { Entry, Reader, Run }
-import ./spill { Spill }
+import ./spill { Spill, blocks_read_back }
 import ./terminators { Terminators }
 
 // How many readers ahead their entries are prefetched.
@@ -29,9 +29,25 @@ spec fn are_distinct(suspects: [Entry]) -> Bool {
 // Merges the partitions' suspects into position order, a piece at a time.
 pub type Spans { readers: List<Reader>, start: Size = 0, last_count: Size = 0 }
 
+// Whether a suspect is still to come.
+pub spec fn Spans.has(self, suspect: Entry) -> Bool { is_unread(@readers, suspect) }
+
+spec fn is_unread(readers: [Reader], suspect: Entry) -> Bool {
+  any reader in readers { reader.remaining().has(suspect) }
+}
+
 pub fn Spans.new(take suspects: List<Run>) -> Spans {
+  claim every suspect: Entry {
+    result.has(suspect) == any run in suspects { run.entries.has(suspect) }
+  }
+
   var readers = List<Reader>()
-  for run in take suspects {
+  for done, run in take suspects {
+    invariant every suspect: Entry {
+      is_unread(readers, suspect)
+        == any opened in (old suspects)[..done] { opened.entries.has(suspect) }
+    }
+
     if run.count > 0 { readers.push(run.into_reader()) }
   }
 
@@ -39,11 +55,24 @@ pub fn Spans.new(take suspects: List<Run>) -> Spans {
 }
 
 pub fn Spans.next(edit self, input: Input, spill: Spill, bits: PieceBits) -> Span? {
+  // A suspect is either handed on or still to come, so none is lost or made up.
+  claim if succeeds and blocks_read_back() and result is some(span) {
+    every suspect: Entry {
+      (old self).has(suspect) == (span.suspects.has(suspect) or @has(suspect))
+    }
+  }
+
   if @start == input.size { return none }
   end = min(@start + (1 << bits), input.size)
   var suspects = List<Entry>()
   suspects.reserve(@last_count + @last_count / 8)
   for index in 0..@readers.size {
+    invariant if blocks_read_back() {
+      every suspect: Entry {
+        (old self).has(suspect) == (suspects.has(suspect) or @has(suspect))
+      }
+    }
+
     // Another core may have used each reader last.
     @readers.prefetch(index + 2 * lookahead)
     if @readers.get(index + lookahead) is some(soon) { soon.prefetch() }
