@@ -7,10 +7,6 @@ import ./terminators { Terminators }
 // How many readers ahead their entries are prefetched.
 const lookahead = 6
 
-// The byte before a piece shows whether it starts with a record. Reading this many keeps it
-// aligned.
-const lead_in = 64
-
 // A piece has 2 to the power of this many bytes, unless it's the last.
 pub type PieceBits = Int where 0 <= it <= 30
 
@@ -151,8 +147,7 @@ pub fn Piece.read(input: Input, span: Span, take window: Window, edit space: Wor
 
   (start, end) = (span.start, span.end)
   var piece = Piece { start, end, window, suspect_count: span.suspects.size }
-  read_from = max(start - lead_in, 0)
-  piece.window.load(input, read_from, end - read_from)
+  piece.window.load(input, start, end - start)
   if span.suspects.is_empty() { return piece }
 
   space.terminators.find(piece.window.bytes_from(start), input.terminator)
@@ -160,7 +155,13 @@ pub fn Piece.read(input: Input, span: Span, take window: Window, edit space: Wor
     fail input.changed_error()
   }
 
-  if space.distances[0] > 0 { piece.window.load_record(input, start) }
+  // Only the byte before the piece can show that a record starts with it. That has a read of its
+  // own, since a window just over a power of two would take much more memory.
+  if space.distances[0] > 0 {
+    var edge = Window()
+    edge.load_record(input, start)
+  }
+
   ends = space.terminators.offsets()
   piece.stretches = join_stretches(start, ends, space.distances[..ends.size], span.suspects.size)
   if space.distances[ends.size] > 0 {

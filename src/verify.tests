@@ -36,13 +36,13 @@ test "a stretch doesn't pass as a repeat of the end of a longer record" {
     == [Mismatch { position: 3, original: 1, size: 2 }]
 }
 
-test "an overlap takes two reads, and is dropped as one stretch" {
+test "an overlap takes two reads and a look at the byte before, and is dropped as one stretch" {
   export = List.filled_by(100, i => "{i.zero_pad(9)}\n").join("")
   suspects = List.filled_by(100, i => suspect_of(1000 + 10 * i, 10 * i))
   checked = check_range(input_of(export + export, 4096), 1000, 2000, suspects)
   expect checked.suspects == [Entry { position: 1000, value: 1000 }]
   expect checked.mismatches == []
-  expect Disk.read_at_yielding.calls.size == 2
+  expect Disk.read_at_yielding.calls.size == 3
 }
 
 test "originals that are close together share a read, and others have one each" {
@@ -50,7 +50,7 @@ test "originals that are close together share a read, and others have one each" 
   export = List.filled_by(100, i => "{i.zero_pad(999)}\n").join("")
   suspects = List.filled_by(100 / step, i => suspect_of(100_000 + 1000 * step * i, 1000 * step * i))
   expect check_range(input_of(export + export, 4096), 100_000, 200_000, suspects).mismatches == []
-  expect Disk.read_at_yielding.calls.size == 1 + reads
+  expect Disk.read_at_yielding.calls.size == 2 + reads
 }
 
 test "a batch finds each record that differs, with one read for each region of originals" {
@@ -72,7 +72,8 @@ test "a batch finds each record that differs, with one read for each region of o
     expect piece.mismatches.list() == [expected].filter(_ => index == changed / 8)
   }
 
-  expect Disk.read_at_yielding.calls.size == 8 + 4
+  // Each piece starts with a suspect, so the byte before it is read too.
+  expect Disk.read_at_yielding.calls.size == 2 * 8 + 4
 }
 
 test "a difference in any byte of any length is seen" {
