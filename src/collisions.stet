@@ -116,7 +116,13 @@ fn Collisions.is_repeat(
     if succeeds and input.holds(contents) and (old comparer).shows(input, contents) {
       comparer.shows(input, contents)
         and input.is_boundary(contents, suspect.position)
-        and if result { input.is_repeat(contents, suspect.position) }
+        and if result {
+          input.is_repeat(contents, suspect.position)
+        } else {
+          every size: Int {
+            not input.are_identical(contents, suspect.original, suspect.position, size)
+          }
+        }
     }
   }
 

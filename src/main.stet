@@ -9,6 +9,9 @@ import ./output { Outbox }
 import ./passes { Summary }
 import ./plan { Budget, Plan, chunk_size, memory_per_core }
 
+// All of the output comes from the function whose claims say what it is.
+claim never uses output.send except [passes.keep_first]
+
 // Prints each record of FILE once, where it first appears. A record is a line.
 data Options {
   file: cli.File,  // a regular file, since it's read more than once

@@ -2,9 +2,12 @@ import io
 import random
 import system { FakeDisk }
 import ./fingerprints { FingerprintBits }
-import ./helpers { Letter, input_of, plain_keep_first, roomy_outbox, sent_bytes, spell }
+import ./helpers {
+  Letter, input_of, plain_keep_first, roomy_outbox, run_of, sent_bytes, spell, suspect_of,
+}
 import ./input { ChunkSize }
 import ./output { Outbox }
+import ./runs { Entry }
 
 with Outbox = roomy_outbox(), Fs, Disk, FileInfo, FileControl = FakeDisk.new()
 
@@ -15,8 +18,16 @@ fn run_passes(
   seed: u64 = 0,
 ) -> (List<u8>, Summary) {
   input = input_of(contents, chunk_size)
-  summary = keep_first(input, ".", plan, seed)
+  summary = keep_first_of(input, contents, plan, seed)
   (sent_bytes(), summary)
+}
+
+fn keep_first_of(input: Input, contents: [u8], plan: Plan, seed: u64) -> Summary {
+  // The proofs have this as their condition, and would say nothing if real runs didn't meet it.
+  // Tests report a part that no run reaches, which is about kinds of read that aren't used here.
+  tested claim if succeeds { input.holds(contents) }
+
+  keep_first(input, ".", plan, seed)
 }
 
 // So small that a few records cross chunks, fill blocks, overflow tables and cross pieces.
@@ -78,6 +89,49 @@ test "records that collide with an earlier one still lose their own repeats" {
 
   // Each differs from the one before it.
   expect summary.collisions == 5
+}
+
+test "every order of five records that all collide loses just its repeats" {
+  set_time_limit(120s)
+  contents = List.filled_by(5, _ => each("", "a", "ba")).join("\n")
+  expect run_passes(contents, tiny_plan(0)).0 == plain_keep_first(contents)
+}
+
+// Returns what the last passes make of these suspects, or none if they refuse them.
+fn copy_with(contents: [u8], made_up: [Entry], layout: Layout) -> List<u8>? {
+  input = input_of(contents, 5)
+  with Blocks = BlockPool(), Spares = SparePool {} {
+    spill = Spill.create(".", 4096)
+    plan = Plan { ..tiny_plan(0), layout }
+    copier = check_and_copy(
+      input,
+      spill,
+      [run_of(spill, made_up)],
+      plan,
+    ) catch io.Error { reason: :changed, .. } {
+      return none
+    }
+
+    _ = copier.finish(input)
+    sent_bytes()
+  }
+}
+
+test "a suspect with wrong positions is refused or kept, and only a true one is dropped" {
+  set_time_limit(120s)
+  contents = "ab\nb\nab\nb"
+  position = each(1..contents.size)
+  original = each(0..position)
+
+  // The records run past their pieces or don't, and are checked alone or in a batch.
+  layout = Layout { piece_bits: each(0, 2, 4), region_bits: 0, batch_memory: each(0, 1000) }
+  copied = copy_with(contents, [suspect_of(position, original)], layout)
+  match (position, original) {
+    (5, 0) => expect copied == "ab\nb\nb".bytes
+    (8, 3) => expect copied == "ab\nb\nab\n".bytes
+    (3 | 5 | 8, 0 | 3 | 5) => expect copied == contents.bytes
+    else => expect copied is none
+  }
 }
 
 test "long records spill a few bytes each, and not their contents" {

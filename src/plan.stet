@@ -37,6 +37,13 @@ const memory_beside_batch = 32 << 20
 // the partitions and the output, and for memory that has been freed but not yet returned.
 pub fn Plan.within_memory(budget: Budget, core_count: Size, input_size: Size) -> Plan {
   require 1 <= core_count <= budget / memory_per_core
+  claim never panics
+
+  // On any number of cores, the tables and the pieces each take at most half, and a batch leaves
+  // room.
+  claim core_count * result.table_slots * memory_per_slot <= budget / 2
+  claim core_count * (1 << result.layout.piece_bits) * memory_per_piece_byte <= budget / 2
+  claim result.layout.batch_memory <= max(budget - memory_beside_batch, 0)
 
   share = budget / 2 / core_count
 

@@ -162,6 +162,13 @@ fn check_overhang(input: Input, take piece: Piece) -> Checked {
 
   claim if succeeds { result.start == piece.start }
 
+  // All of the piece's suspects are marked to be dropped.
+  claim if succeeds {
+    every position: Int {
+      if any distance: Int { piece.pairs(position, distance) } { covers(result.suspects, position) }
+    }
+  }
+
   var suspects = extents.of_piece(piece), mismatches = List<Mismatch>()
   if piece.overhang is some(suspect) {
     (position, original) = (suspect.position, suspect.original)
