@@ -2,7 +2,6 @@
 // so a short record is one block, and has no loop whose length could be mispredicted.
 //
 // A block is summed as in UMAC's NH, so records can't be crafted to collide whatever the key.
-import arrays
 import splitmix
 
 pub const hash_block = 256
@@ -73,10 +72,16 @@ pub inline fn HashKey.finish(self, state: HashState, bytes: [u8], size: Size) ->
   @mix(absorbed +% u64(rest), first_words(block, rest))
 }
 
+inline fn words_by(word_at: fn(Size) -> u64) -> [u64; block_words] {
+  var words = [u64(0); block_words]
+  for index in 0..block_words { words[index] = word_at(index) }
+  words
+}
+
 inline fn words_of(block: [u8]) -> [u64; block_words] {
   require block.size == hash_block
 
-  arrays.filled_by(index => block.load_le64(8 * index))
+  words_by(index => block.load_le64(8 * index))
 }
 
 // The words of a block, with zeros in place of all but its first `size` bytes.
@@ -93,7 +98,7 @@ inline fn first_words(block: [u8], size: Size) -> [u64; block_words] {
     words_mask_as_bytes_do(block, mask, padded, 8 * index)
   }
 
-  arrays.filled_by(index => block.load_le64(8 * index) & mask.load_le64(8 * index))
+  words_by(index => block.load_le64(8 * index) & mask.load_le64(8 * index))
 }
 
 proof fn words_mask_as_bytes_do(bytes: [u8], mask: [u8], masked: [u8], at: Size) {
