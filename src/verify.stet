@@ -1,4 +1,6 @@
 // Checks the suspects' real bytes against their originals', a stretch at a time.
+part proofs/verify
+
 import cores
 import masks
 import ./batches { Layout }
@@ -97,34 +99,6 @@ spec fn Checked.is_sound_except(self, input: Input, contents: [u8], stretches: [
           or any stretch in stretches { stretch.has(position - @start) }
       }
     }
-}
-
-proof fn comparing_makes_sound(input: Input, piece: Checked, stretches: [Stretch]) {
-  claim every contents: List<u8> {
-    if piece.is_sound_except(input, contents, stretches)
-        and are_compared(input, contents, piece.start, stretches, piece.mismatches) {
-      piece.is_sound(input, contents)
-    }
-  } by {
-    prove every stretch in stretches {
-      if input.repeats_bytes(
-        contents,
-        stretch.original,
-        piece.start + stretch.offset,
-        stretch.size,
-      ) {
-        input.has_no_first_copy(contents, piece.start + stretch.offset, stretch.size)
-      }
-    } by {
-      each_record_repeats(
-        input,
-        contents,
-        stretch.original,
-        piece.start + stretch.offset,
-        stretch.size,
-      )
-    }
-  }
 }
 
 pub fn check_alone(
@@ -245,40 +219,6 @@ pub fn check_batch(input: Input, take batch: List<Held>, layout: Layout) -> List
   hand_out(input, mismatches, batch, layout.piece_bits)
 }
 
-spec fn is_lane_compared(
-  input: Input,
-  contents: [u8],
-  batch: [Held],
-  lane: Int,
-  mismatches: [Mismatch],
-) -> Bool {
-  opaque
-
-  every held in batch {
-    are_compared(input, contents, held.piece.start, held.lanes.members(lane), mismatches)
-  }
-}
-
-proof fn lanes_make_the_batch(
-  input: Input,
-  batch: [Held],
-  found: [List<Mismatch>],
-  all: [Mismatch],
-) {
-  require every some_found in found {
-    every mismatch in some_found { all.has(mismatch) }
-  }
-
-  require found.size == lane_count
-  claim every contents: List<u8> {
-    if every lane in 0..lane_count { is_lane_compared(input, contents, batch, lane, found[lane]) } {
-      every held in batch {
-        are_compared(input, contents, held.piece.start, held.stretches, all)
-      }
-    }
-  }
-}
-
 fn check_lanes(input: Input, batch: [Held], layout: Layout) -> List<List<Mismatch>> {
   proved require follow_on(batch, layout.piece_bits)
   claim if succeeds { result.size == lane_count }
@@ -352,16 +292,6 @@ fn check_lane(input: Input, batch: [Held], lane: Size, layout: Layout) -> List<M
   bytes = HeldBytes { start: batch[0].piece.start, piece_bits: layout.piece_bits, pieces }
   var originals = Window()
   compare_all(input, bytes, stretches, layout.region_bits + lane_bits, edit originals)
-}
-
-spec fn has_shifted(all: [Stretch], group: [Stretch], shift: Int) -> Bool {
-  every stretch in group {
-    any moved in all {
-      moved.original == stretch.original
-        and moved.offset == stretch.offset + shift
-        and moved.size == stretch.size
-    }
-  }
 }
 
 // Returns a lane's stretches, with offsets from the start of the batch.
