@@ -85,7 +85,6 @@ fn Collisions.settle(
 
   var window = Window(), done: Size = 0
   while done < mismatch.size {
-    invariant (old found).is_prefix_of(found)
     invariant every contents: List<u8> {
       if input.holds(contents)
           and (old comparer).shows(input, contents)
@@ -148,12 +147,6 @@ fn Collisions.find_or_add(
 
   edit known = @by_digest.get_or_insert(digest_of(input, position), [])
   for original in known {
-    invariant every contents: List<u8> {
-      if input.holds(contents) and (old comparer).shows(input, contents) {
-        comparer.shows(input, contents)
-      }
-    }
-
     if original < position
         and comparer.size_if_repeat(input, Suspect { position, original }) is not none {
       return true

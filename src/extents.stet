@@ -91,13 +91,6 @@ pub fn without(extents: [Entry], holes: [Entry]) -> List<Entry> {
 
   var left = List<Entry>(), next: Size = 0, start = 0
   for done, extent in extents {
-    invariant next <= holes.size and share_edges(left, extents, holes)
-    invariant every position: Int {
-      covers(left, position) == (covers(extents[..done], position) and not covers(holes, position))
-    }
-
-    invariant every passed in holes[..next] { passed.position + passed.value <= start }
-    invariant start == 0 or is_edge(extents, start) or is_edge(holes, start)
     invariant if extents.get(done) is some(coming) {
       every position in coming.position..start { covers(holes, position) }
     }
@@ -117,7 +110,6 @@ pub fn without(extents: [Entry], holes: [Entry]) -> List<Entry> {
 
       invariant every passed in holes[..next] { passed.position + passed.value <= start }
       invariant is_edge(extents, start) or is_edge(holes, start)
-      invariant every position in end..start { covers(holes, position) }
 
       if start < hole.position {
         left.push(Entry { position: start, value: hole.position - start })

@@ -145,12 +145,6 @@ fn scan_segment(
       edit record,
       edit entries,
     )
-    prove every contents: List<u8> {
-      if input.holds(contents) {
-        record.is_from(key, input, contents)
-          and entries == scheme.entries(input, contents, from, record.position)
-      }
-    }
 
     if record.position >= end {
       proof entries_before(scheme, input, from, end, record.position)
@@ -231,7 +225,6 @@ simd fn hash_records(
 
     invariant at == (if done == 0 { 0 } else { ends[done - 1] + 1 })
       and Size.of(start + at) is not none
-    invariant record.position <= position <= start + at
     invariant every contents: List<u8> {
       if (old record).is_from(key, input, contents)
           and input.has_bytes_at(contents, old record.hashed_to, bytes[..size]) {

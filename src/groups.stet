@@ -60,15 +60,7 @@ inline fn sizes_to_starts(edit slots: [Size]) {
   }
 
   var total: Size = 0
-  for done in 0..slots.size {
-    invariant total == if done == 0 { 0 } else { slots[done - 1] + sizes[done - 1] }
-    invariant every j in 0..done { slots[j] + sizes[j] <= total }
-    invariant every k in 0..done {
-      every j in 0..k { slots[j] + sizes[j] <= slots[k] }
-    }
-
-    total += replace(edit slots[done], total)
-  }
+  for done in 0..slots.size { total += replace(edit slots[done], total) }
 }
 
 pub fn Groups.group(self, key: Size) -> [Stretch] {

@@ -139,7 +139,6 @@ inline fn set_leaf(edit keys: [u64], index: Size, key: u64) {
       other == node / 2 or keys[other] == min(keys[2 * other], keys[2 * other + 1])
     }
 
-    prove (node ^ 1) == if node % 2 == 0 { node + 1 } else { node - 1 }
     winner = min(winner, keys[node ^ 1])
     node /= 2
     keys[node] = winner

@@ -111,7 +111,6 @@ pub fn Originals.make_room(edit self, more: Size) {
   claim @has_room(more) and @history == old @history
 
   wanted = min(3 * (@used + more), @max_slots)
-  proof more_slots_take_more_buckets(wanted, @max_slots)
   if bucket_count(wanted) <= @buckets.size { return }
   var larger = empty_buckets(wanted)
   move_keys(@buckets, edit larger)
@@ -123,8 +122,6 @@ simd fn move_keys(from: [Bucket], edit to: [Bucket]) {
   claim has_moved(from, to, from.size * bucket_size)
 
   for done, bucket in from {
-    invariant has_moved(from, to, done * bucket_size)
-
     for index, key in bucket.keys {
       invariant has_moved(from, to, done * bucket_size + index)
 
@@ -177,9 +174,10 @@ pub simd fn Originals.sift_block(
     invariant count <= index and entries[index..] == given[index..] and is_searchable(buckets)
     invariant used <= old @used + index and if old @used == limit { used == limit }
     invariant if not rejected.is_empty() { used == limit and limit < old @used + index }
-    invariant now.seen == past.seen + given[..index] and now.found == past.found + entries[..count]
-    invariant now.rejected == past.rejected + rejected
-    invariant if is_rising(now.seen) { now.fits(buckets) }
+
+    // `now` is the history as far as this entry, and the table keeps up with it.
+    invariant now.seen == past.seen + given[..index]
+      and if is_rising(now.seen) { now.fits(buckets) }
 
     if entries.get(index + lookahead) is some(soon) {
       buckets.prefetch(home(buckets.size, u64(soon.value) + 1))

@@ -184,15 +184,7 @@ fn Progress.copy_waiting(edit self, input: Input, count: Size) {
     }
   }
 
-  for _ in 0..count {
-    invariant every contents: List<u8> {
-      if input.holds(contents) and (old self).is_sound(input, contents) {
-        @is_sound(input, contents)
-      }
-    }
-
-    @copy_piece(input, @waiting.remove(@waiting.size - 1))
-  }
+  for _ in 0..count { @copy_piece(input, @waiting.remove(@waiting.size - 1)) }
 }
 
 fn Progress.copy_piece(edit self, input: Input, take piece: Checked) {

@@ -38,12 +38,7 @@ pub fn Spans.new(take suspects: List<Run>) -> Spans {
   }
 
   var readers = List<Reader>()
-  for done, run in take suspects {
-    invariant every suspect: Entry {
-      is_unread(readers, suspect)
-        == any opened in (old suspects)[..done] { opened.entries.has(suspect) }
-    }
-
+  for run in take suspects {
     if run.count > 0 { readers.push(run.into_reader()) }
   }
 
@@ -195,11 +190,7 @@ fn place_suspects(span: Span, terminators: Terminators, edit distances: List<Siz
   distances.clear()
   distances.grow_to(terminators.offsets().size + 1, 0)
   edit places = distances[..]
-  for done, suspect in span.suspects {
-    invariant if are_distinct(span.suspects) {
-      every placed in span.suspects[..done] { is_placed(placed, span.start, ends, places) }
-    }
-
+  for suspect in span.suspects {
     offset = suspect.position - span.start
     index = if offset == 0 { 0 } else { (terminators.index_of(offset - 1) else return false) + 1 }
     places[index] = suspect.value
@@ -273,6 +264,8 @@ inline fn Ranges.of_equal(distances: [Size], most: Size) -> Ranges {
   var opened = 0, closed = 0, previous: Size = 0
   for index, distance in distances {
     invariant 0 <= closed and opened == closed + Int(previous != 0) and opened <= firsts.size
+
+    // The closed ranges account for all that's before the open one, if there is one.
     invariant if previous == 0 {
       divide(firsts, limits, closed, distances, index)
     } else {

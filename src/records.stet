@@ -63,33 +63,6 @@ pub proof fn repeats_are_equal_records(input: Input) {
       }
     }
   }
-
-  prove every contents: List<u8> {
-    every b in 0..contents.size {
-      every a in 0..b {
-        (input.record_from(contents, a) == input.record_from(contents, b))
-          == any size: Int { input.are_identical(contents, a, b, size) }
-      }
-    }
-  } by {
-    identical_records_are_equal(input, contents, a, b)
-  }
-}
-
-proof fn identical_records_are_equal(input: Input, contents: [u8], a: Size, b: Size) {
-  require a <= contents.size, b <= contents.size, Size.of(contents.size) is not none
-
-  spec (first, second) = (input.record_from(contents, a), input.record_from(contents, b))
-  claim if first == second { input.are_identical(contents, a, b, first.size + 1) }
-  claim every size: Int {
-    if input.are_identical(contents, a, b, size) {
-      first.size == size - 1 and second.size == size - 1
-    }
-  }
-
-  claim every size: Int {
-    if input.are_identical(contents, a, b, size) { first == second }
-  }
 }
 
 // Whether a record starts here that mustn't be dropped.

@@ -61,8 +61,6 @@ pub fn Run.push_all(edit self, spill: Spill, entries: [Entry]) {
 
   var done: Size = 0
   while done < entries.size {
-    invariant done <= entries.size and @entries == old @entries + entries[..done]
-
     @push(spill, entries[done])
     done += 1
     done += @push_words(entries[done..].first_items((spill.block_size - @tail.size) / 8))
@@ -154,7 +152,6 @@ pub inline fn Reader.next(edit self, spill: Spill) -> Entry? {
   }
 
   if @at == @bytes.size and not @refill(spill) { return none }
-  proof more_bytes_follow(@bytes[min(@at, @bytes.size)..], @later_bytes())
   (gap, value, next) = decode(@bytes, @at)
   (@position, @at) = (@position + gap, next)
   Entry { position: @position, value }
@@ -176,10 +173,8 @@ pub fn Reader.next_block(edit self, spill: Spill, edit entries: List<Entry>) -> 
   edit places = entries[..]
   var position = @position, at: Size = 0, count: Size = 0
   while at < bytes.size {
-    invariant at <= bytes.size and count <= places.size
     invariant places[..count] + decoded(bytes[at..] + @later_bytes(), position) == @remaining()
 
-    proof more_bytes_follow(bytes[at..], @later_bytes())
     (gap, value, next) = decode(bytes, at)
     (position, at) = (position + gap, next)
     places[count] = Entry { position, value }

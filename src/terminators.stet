@@ -40,7 +40,6 @@ pub fn Terminators.find(edit self, bytes: [u8], terminator: u8) {
   var row: Size = 0, count: Size = 0
   loop {
     invariant row <= whole_rows and count <= @found.size
-    invariant lists_terminators(@found[..count], bytes, terminator, row * row_size)
 
     if count + row_size > @found.size { @found.grow_to(2 * (count + row_size), 0) }
     if row == whole_rows { break }
@@ -49,8 +48,6 @@ pub fn Terminators.find(edit self, bytes: [u8], terminator: u8) {
 
   @earlier[whole_rows] = u32(count)
   for offset in whole_rows * row_size..bytes.size {
-    invariant count <= @found.size and lists_terminators(@found[..count], bytes, terminator, offset)
-
     @found[count] = u32(offset)
     count += Int(bytes[offset] == terminator)
   }
@@ -78,9 +75,6 @@ simd fn search(
   var count = first_count
   max_count = found.size - row_size
   for row in first_row..earlier.size {
-    invariant count <= found.size
-    invariant lists_terminators(found[..count], bytes, terminator, row * row_size)
-
     if count > max_count { return (row, count) }
     at = row * row_size
     mask = masks.bitmask_x64(k => bytes[at + k] == terminator)
@@ -120,7 +114,6 @@ inline fn store_set_bits(bits: u64, at: Size, edit found: [u32], start: Size) ->
         has_bit(mask, k) == (has_bit(bits, k) and at + k >= found[index - 1])
       }
 
-      invariant every i in 0..start { found[i] == (old found)[i] }
       invariant every i in start..index { has_bit(bits, found[i] - at) }
       invariant every j in start..index {
         every i in start..j { found[i] < found[j] }

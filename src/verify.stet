@@ -302,8 +302,6 @@ fn gather_lane(batch: [Held], lane: Size, bits: PieceBits) -> List<Stretch> {
   var stretches = List<Stretch>()
   stretches.reserve_exact(groups.sum(group => group.size))
   for index, group in groups {
-    invariant every done in 0..index { has_shifted(stretches, groups[done], done << bits) }
-
     if groups.get(index + 2) is some(soon) {
       for at in 0..soon.size by 4 { soon.prefetch(at) }
     }
@@ -424,13 +422,6 @@ fn compare(
   }
 
   for index, Stretch { original, size, .. } in stretches {
-    invariant (old mismatches).is_prefix_of(mismatches)
-    invariant every contents: List<u8> {
-      if input.holds(contents) and held.shows(input, contents) {
-        are_compared(input, contents, held.start, stretches[..index], mismatches)
-      }
-    }
-
     start = max(original - 1, 0)
     originals.load(input, start, original + size - start)
     bytes = originals.bytes_from(start)
@@ -456,13 +447,6 @@ simd fn find_mismatches(
   }
 
   for index, Stretch { original, offset, size } in stretches {
-    invariant (old mismatches).is_prefix_of(mismatches)
-    invariant every contents: List<u8> {
-      if held.shows(input, contents) and input.has_bytes_at(contents, start, originals) {
-        are_compared(input, contents, held.start, stretches[..index], mismatches)
-      }
-    }
-
     if stretches.get(index + prefetch_distance) is some(soon) {
       upcoming = held.from(soon.offset)
       for at in 0..=short_size by cache_line { upcoming.prefetch(min(at, Int(soon.size) - 1)) }

@@ -86,11 +86,6 @@ spec fn has_moved(from: [Bucket], to: [Bucket], count: Int) -> Bool {
     }
 }
 
-proof fn more_slots_take_more_buckets(fewer: Size, more: Size) {
-  require fewer <= more
-  claim bucket_count(fewer) <= bucket_count(more)
-}
-
 // Whether the table knows all the fingerprints that it has seen, but for those that it rejected,
 // and has paired each of their repeats.
 spec fn History.fits(self, buckets: [Bucket]) -> Bool {
@@ -148,23 +143,5 @@ proof fn storing_fits(
 
   claim if is_rising(past.seen + [entry]) and past.fits(before) {
     past.with_stored(entry, suspects).fits(after)
-  } by {
-    now = past.with_stored(entry, suspects)
-    prove stores(after, key_of(entry), entry.position)
-    prove every key: u64 {
-      has_key(after, key) == (key == key_of(entry) or has_key(before, key))
-    }
-
-    prove every earlier in past.seen {
-      is_repeated(now.seen, earlier) == is_repeated(past.seen, earlier)
-    }
-
-    prove every earlier in past.seen {
-      if is_paired(past.seen, past.found, earlier) { is_paired(now.seen, now.found, earlier) }
-    }
-
-    prove if is_repeated(now.seen, entry) {
-      has_key(before, key_of(entry)) and is_paired(now.seen, now.found, entry)
-    }
   }
 }

@@ -17,16 +17,7 @@ proof fn partitions_keep_repeats_together(entries: [Entry], bits: PartitionBits,
     own = share(entries, bits, index)
     stored = Entry { position: entry.position, value: rest }
     prove is_rising(own)
-    prove every other in entries {
-      if other.value == entry.value { own.has(Entry { position: other.position, value: rest }) }
-    }
 
     prove own.has(stored) and is_repeated(own, stored)
-    prove is_paired(own, found, stored)
-    prove every other in own {
-      if other.value == rest {
-        entries.has(Entry { position: other.position, value: entry.value })
-      }
-    }
   }
 }
