@@ -24,9 +24,9 @@ The input has to be a regular file, and mustn't change during the run. The exit 
 src/passes.stet runs four passes. The first three use all cores, and the last follows close behind the third, so that it copies the bytes that were read for the check.
 
 1. **Fingerprint** (fingerprints.stet). Each record gets a fingerprint of 47 or 48 bits, which goes with its position to one of 128 or 256 partitions.
-2. **Find suspects** (suspects.stet). A hash table pairs each repeated fingerprint with its original, which is the latest earlier record that has it. What doesn't fit in the table is partitioned again.
+2. **Find suspects** (suspects.stet). A hash table (originals.stet) pairs each repeated fingerprint with its original, which is the latest earlier record that has it. What doesn't fit in the table is partitioned again.
 3. **Check** (verify.stet). The suspects are merged into position order a piece of the file at a time (pieces.stet), and their real bytes are compared with their originals'. Neighbors whose originals are neighbors too are compared as one stretch. Pieces whose originals are scattered are held in memory as a batch, and share one sweep over those (batches.stet).
-4. **Copy** (survivors.stet). The pieces' drops make one rising stream, and the rest of the file is copied. A suspect that differed from its original is first compared with the other records that collided (collisions.stet). A task of its own writes the result (output.stet).
+4. **Copy** (survivors.stet). The pieces' drops (extents.stet) make one rising stream, and the rest of the file is copied. A suspect that differed from its original is first compared with the other records that collided (collisions.stet). A task of its own writes the result (output.stet).
 
 All that's spilled is a run of rising positions (runs.stet), in one unnamed file whose blocks are reused once they've been read (spill.stet).
 
@@ -42,12 +42,29 @@ These were measured on four cores with the default options, and with the result 
 Repeats that come in their originals' order are checked by long reads, in little memory. Shuffled ones are fastest if an export fits in a batch: with `-m 64M`, the second file takes 2.6 s and 51 MB. With 32M or less there are no batches, so they can take a read each, and at 16M that file takes 20 s. Scattered reads are slower still if the file is larger than the page cache.
 
 ## What's proved
-- The comparison of two stretches that are in memory calls them equal exactly when their bytes are. Giving it the right stretches is only tested.
-- The comparison of two single records calls them identical exactly when their bytes are, however long they are and wherever the reads divide them, provided that the file doesn't change while it's read. It's used for a record that runs past the end of a piece, and for collisions.
-- The code that compares suspects with their originals does nothing to any file but read it.
-- The temporary file's allocator never hands out a block that's in use.
+The proofs are of the code that main runs, for any input, options and seed. They're about runs that succeed, on a file that doesn't change while it's read. They take std's word that work which is spread over cores has a plain loop's result. src/records.stet defines a record and a repeat for them.
+
+**A record is dropped only if an earlier one has the same bytes, and the rest keep their order and their bytes** (`keep_first` in passes.stet). What's handed to the writer is the whole file, less some whole records, each of which is identical to a whole record before it.
+- That covers a piece that's checked alone, a batch, a record that runs past its piece, and a collision. No suspect is dropped without being compared, or by being compared with itself.
+- It holds whatever the fingerprints are, and whatever the temporary file gives back. That's because each run checks, from the input's own bytes, that a suspect and its original both start records, and that the original comes first. If one doesn't, the run fails.
+- The proof stops at `BlockSender.flush`, which is the only code that sends output, and notes for the proof what it sends. Writing those bytes is only tested.
+
+**Every repeat becomes a suspect** (`find_suspects` in passes.stet), provided that the temporary file gives back each block as it was stored. On the same condition:
+- Each record gets one entry, with a fingerprint that depends only on its bytes and the seed, wherever the segments and the reads divide it.
+- A run gives back just the entries that were pushed, in order, and a merge loses none and makes none up.
+- Each repeated fingerprint is paired with an earlier record that has it, however the hash table grows or overflows.
+
+That proof stops at the suspects. Beyond it, these steps are proved one at a time: merging the suspects into pieces loses none, a piece marks each of its own, the copy leaves out all that are marked unless the piece has a collision, and a suspect that's identical to its original is a repeat when a collision is settled.
+
+Also proved:
+- The passes write to no file but the temporary one, whose allocator never hands out a block that's in use.
+- For any budget and number of cores, the sizes that are planned for the tables, the pieces and a batch each fit in the budget. What a run really takes is only tested.
 
 ## What's only tested
-**That a record is dropped only if an earlier one has the same bytes is tested, and not proved.** So is the rest: that positions are the starts of records, that they survive spilling and merging, that every repeat is found, and that the copy leaves out just what was marked and keeps the order. The whole is compared with a plain version, with fingerprints as short as 0 bits and with records that are crafted to collide in weaker hashes, and is run again on its own output. Tests also cover the temporary space, and a kill, a power cut or a failing disk during a save. Memory was measured by hand.
+- **That every repeat is dropped in the end, so that a second run removes nothing.** What isn't proved of it is that the steps above join up, that blocks read back from the temporary file, and that a record which differs from its original is still dropped if it repeats some other record. A slip there could leave a repeat in, but couldn't lose a record.
+- **That a run succeeds.** For both of these, the whole is compared with a plain version, with fingerprints as short as 0 bits, and is run again on its own output. test/large.py does that with the built program, on records that are crafted to collide in its real hash among others.
+- **Memory.** test/memory.py holds the built program to a quarter over `--memory`, on files of up to 400 MB, records of five times the budget, and millions of short or empty ones.
+- The temporary space, the counts of `--stats`, and a kill, a power cut or a failing disk during a save.
 
-Every run checks that spilled positions rise, that no freed block is freed again, and that the input's size and modification time haven't changed.
+## What's checked at run time
+Besides the positions of suspects and originals, every run checks that spilled positions rise, that no freed block is freed again, that a batch's pieces follow one another, that drops are in order, that the copy reaches the end of the file, and that the input's size and modification time haven't changed.
