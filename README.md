@@ -54,7 +54,7 @@ The proofs are of the code that main runs, for any input, options and seed. They
 - A run gives back just the entries that were pushed, in order, and a merge loses none and makes none up.
 - Each repeated fingerprint is paired with an earlier record that has it, however the hash table grows or overflows.
 
-That proof stops at the suspects. Beyond it, these steps are proved one at a time: merging the suspects into pieces loses none, a piece marks each of its own, the copy leaves out all that are marked unless the piece has a collision, and a suspect that's identical to its original is a repeat when a collision is settled.
+That proof stops at the suspects. Beyond it, these steps are proved one at a time: merging the suspects into pieces loses none, a piece marks each of its own (if no two share a position), the copy leaves out all that are marked unless the check reported a mismatch in the piece, and in a mismatch, a suspect that's identical to its original still counts as a repeat.
 
 Also proved:
 - The passes write to no file but the temporary one, whose allocator never hands out a block that's in use.
