@@ -1,4 +1,5 @@
 // These tests run the real main on a simulated machine.
+import io
 import sim
 import server/scenarios {
   CommandResult, check_all_or_nothing, check_concurrent, main_host, read_file, run_command,
@@ -91,6 +92,21 @@ test "if the input grows during a run, the run fails or saves a right result" wi
       expect result.exit_code == 1 and result.stderr.contains("changed")
       expect read_file("out") == "old"
     }
+  })
+}
+
+test "a run in place doesn't save over a newer file that has taken the input's name"
+    with scenarios {
+  with_tool(() => {
+    (result, _) = sim.pause_at_file_operation(
+      10,
+      1m,
+      () => run_command("in -o in"),
+      _ => main_host().run_function(() => { expect io.save("in", "d\n") succeeds }),
+    )
+
+    expect read_file("in") == "d\n"
+    expect result == failure(`"in": it has changed since it was read`)
   })
 }
 
