@@ -1,6 +1,8 @@
 // These tests run the real main on a simulated machine.
+import file_details
 import io
 import sim
+import tasks
 import server/scenarios {
   CommandResult, check_all_or_nothing, check_concurrent, main_host, read_file, run_command,
   start_command, write_file,
@@ -107,6 +109,62 @@ test "a run in place doesn't save over a newer file that has taken the input's n
 
     expect read_file("in") == "d\n"
     expect result == failure(`"in": it has changed since it was read`)
+  })
+}
+
+// What another program can do to the input, and what that makes of it and of its result.
+table Change | of_input: Str?       | of_result: Str? {
+  append     | "b\na\nb\nc\na\nd\n" | "b\na\nc\nd\n"
+  overwrite  | "d\na\nb\nc\na\n"    | "d\na\nc\n"
+  cut        | "b\n"                | "b\n"
+  replace    | "d\n"                | "d\n"
+  remove     | none                 | none
+}
+
+fn Change.make(self) {
+  match self {
+    :append => io.append_lines("in", "d\n")
+    :overwrite => io.open_to_write("in").write_at(0, "d")
+    :cut => io.open_to_write("in").resize(2)
+    :replace => io.save("in", "d\n")
+    :remove => io.remove("in")
+  }
+}
+
+test "a run in place loses no change to its input, until its last instant" with scenarios {
+  set_time_limit(120s)
+  with_tool(() => {
+    (arguments, change) = (each("in -o in", "in -o link", "link -o in"), each(Change.all))
+    main_host().run_function(() => { expect file_details.make_symlink("in", "link") succeeds })
+    var losses = 0
+    for operation in 1..=40 {
+      write_file("in", "b\na\nb\nc\na\n")
+      (result, made) = sim.pause_at_file_operation(
+        operation,
+        1m,
+        () => run_command(arguments),
+        _ => {
+          _ = tasks.sleep(1s)  // So the change has a time of its own.
+          main_host().run_function(() => { expect change.make() succeeds })
+        },
+      )
+
+      if made is none { break }
+      expect operation < 40  // So no operation is left out.
+      left = read_file("in")
+      if result.exit_code != 0 {
+        expect result.exit_code == 1 and left == change.of_input
+      } else if left == "b\na\nc\n" {
+        losses += 1
+      } else {
+        expect left == change.of_result
+          or scenarios.read_file_bytes("in") == change.of_input.map(text => plain_keep_first(text))
+      }
+    }
+
+    // A save ends with a sync and a rename of its own, and nothing can look at the file after those
+    // have begun.
+    expect losses <= 2
   })
 }
 
