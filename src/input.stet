@@ -12,7 +12,7 @@ pub type ChunkSize = Size where it > 0
 // one, even if the file's last doesn't.
 pub type Input {
   file: io.File,
-  opened_as: io.Stat,
+  pub readonly opened_as: io.Stat,
   pub readonly size: Size,
   pub readonly terminator: u8,
   pub readonly chunk_size: ChunkSize,  // how much to read at a time when reading in order

@@ -5,7 +5,7 @@ import io
 import settings
 import sockets
 import ./input { Input }
-import ./output { Outbox }
+import ./output { Destination, Outbox }
 import ./passes { Summary }
 import ./plan { Budget, Plan, chunk_size, memory_per_core }
 
@@ -46,10 +46,24 @@ Memory is FromText {
   }
 }
 
-fn run(options: Options) -> Summary {
-  cores.at_most(options.memory.bytes / memory_per_core)
+fn open(options: Options) -> (Input, Destination) {
+  // OUT is looked at first, or a file that then took the input's name would pass for another one.
+  old_output = if options.out is some(out) { io.stat(out.path()) } else { none }
   terminator: u8 = if options.zero_terminated { 0 } else { '\n' }
   input = Input.open(options.file.path(), terminator, chunk_size)
+  is_in_place = old_output is some(stat) and stat.is_same_file(input.opened_as)
+  destination: Destination = match options.out {
+    none => :standard_output
+    some(out) if is_in_place => :in_place(out.path(), input.opened_as)
+    some(out) => :named(out.path())
+  }
+
+  (input, destination)
+}
+
+fn run(options: Options) -> Summary {
+  cores.at_most(options.memory.bytes / memory_per_core)
+  (input, destination) = open(options)
   plan = Plan.within_memory(options.memory.bytes, cores.count(), input.size)
   temp_folder = options.temp_dir?.path() else io.temp_folder()
 
@@ -57,7 +71,7 @@ fn run(options: Options) -> Summary {
   seed = Random.bytes(8).load_le64(0)
   with Outbox = output.new_outbox() {
     output.write(
-      options.out?.path(),
+      destination,
       plan.sync_every,
       () => passes.keep_first(input, temp_folder, plan, seed),
     )

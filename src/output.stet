@@ -27,25 +27,37 @@ fn canceled() -> io.Error { io.Error { path: "", reason: :canceled } }
 
 pub fn new_outbox() -> queue.Queue<Message> { queue.Queue<Message>.new(max_waiting) }
 
+pub type Destination =
+  | standard_output
+  | named(Path)
+  | in_place(path: Path, read_as: io.Stat)  // the input itself, by any of its names
+
 // Saves or prints the blocks that `produce` sends, as `io.save_or_print` would. A save is sent on
 // to the disk each time that it has grown by `sync_every` bytes.
-pub fn write<R: Owned>(out: Path?, sync_every: Size, produce: fn() -> R fails io.Error) -> R {
+pub fn write<R: Owned>(to: Destination, sync_every: Size, produce: fn() -> R fails io.Error) -> R {
   (result, _) = tasks.all(
     () => {
       produced = produce()
       post(:end)
       produced
     },
-    () => {
-      if out is some(path) and is_plain_file(path) {
-        file_changes.save_by_writer(path, writer => save_all(edit writer, sync_every))
-      } else {
-        io.save_or_print(out, add => while receive() is some(block) { add(block) })
-      }
-    },
+    () => write_all(to, sync_every),
   )
 
   result
+}
+
+fn write_all(to: Destination, sync_every: Size) {
+  match to {
+    :standard_output => io.with_stdout(add => while receive() is some(block) { add(block) })
+    :named(path) if is_plain_file(path) =>
+      file_changes.save_by_writer(path, writer => save_all(edit writer, sync_every))
+    :named(path) => io.save_or_print(path, add => while receive() is some(block) { add(block) })
+    :in_place(path, read_as) => file_changes.save_by_writer(path, writer => {
+      save_all(edit writer, sync_every)
+      prepare_to_replace(path, read_as, edit writer)
+    })
+  }
 }
 
 // Returns the next block, or none after the last.
@@ -74,6 +86,19 @@ fn save_all(edit writer: Writer, sync_every: Size) {
       synced_to = writer.position()
     }
   }
+}
+
+// Whatever has been written to the input since it was read would be lost with it.
+fn prepare_to_replace(path: Path, read_as: io.Stat, edit writer: Writer) {
+  claim if succeeds {
+    any io.stat(_) returned now { now == read_as }
+  }
+
+  // A sync can take seconds, so a look before it would be out of date by the rename.
+  claim before io.stat(_) { Writer.sync returned _ }
+
+  writer.sync()
+  if io.stat(path) != read_as { fail io.error(path, :changed) }
 }
 
 // A sync goes on after its wait is canceled. If it then fails, so does the save's own.

@@ -10,14 +10,14 @@ fn send_blocks() {
 }
 
 test "the blocks are saved in order, and synced on the way" {
-  write("out", 3, send_blocks)
+  write(:named("out"), 3, send_blocks)
   expect io.read_text("out") == blocks.join("")
   expect Disk.sync_yielding.calls.size >= 4
 }
 
 test "if the producer fails, the old file stays" {
   io.save("out", "old")
-  expect write("out", 3, () => {
+  expect write(:named("out"), 3, () => {
     send_blocks()
     fail io.error("in", :changed)
   }) fails io.Error { reason: :changed, .. }
@@ -27,14 +27,17 @@ test "if the producer fails, the old file stays" {
 
 test "if the disk is full, the producer is stopped" {
   Fs.free_bytes = 0
-  expect write("out", 1, () => loop { send("x".bytes) }) fails io.Error { reason: :full, .. }
+  expect write(:named("out"), 1, () => loop { send("x".bytes) }) fails io.Error {
+    reason: :full,
+    ..,
+  }
 }
 
 test "a save that succeeds outlasts a power cut, whichever of its syncs go wrong" {
   io.save("out", "old")
   var is_saved = false
   simulate(() => {
-    write("out", 3, send_blocks) catch _ { return }
+    write(:named("out"), 3, send_blocks) catch _ { return }
     is_saved = true
   })
 
