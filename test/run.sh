@@ -35,6 +35,10 @@ mkfifo pipe
 expect_exit 1 "$PROGRAM" pipe
 expect_text err "it's a pipe"
 
+cp in own
+expect_exit 1 sh -c '"$PROGRAM" own >> own'
+cmp in own
+
 # Such a file says that it's empty, and mustn't be taken at its word.
 if [ -e /proc/version ]; then expect_exit 1 "$PROGRAM" /proc/version; fi
 
