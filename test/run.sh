@@ -35,9 +35,20 @@ mkfifo pipe
 expect_exit 1 "$PROGRAM" pipe
 expect_text err "it's a pipe"
 
-cp in own
-expect_exit 1 sh -c '"$PROGRAM" own >> own'
-cmp in own
+# A stream that leads to the input leaves it as it was, whatever its name and size.
+: > own
+ln own hard
+ln -s own soft
+seq 500000 > long
+for source in in long; do
+  cat "$source" > own
+  for name in own hard soft; do
+    for redirection in '>>' '1<>' '-o /dev/stdout >>' '-o /dev/fd/1 1<>' '-o /dev/fd/3 3>>'; do
+      expect_exit 1 sh -c "\"\$PROGRAM\" own $redirection $name"
+      cmp "$source" own
+    done
+  done
+done
 
 # Such a file says that it's empty, and mustn't be taken at its word.
 if [ -e /proc/version ]; then expect_exit 1 "$PROGRAM" /proc/version; fi
