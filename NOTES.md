@@ -17,6 +17,7 @@
 - Bytes are compared as they are. A CR before a newline, or a byte-order mark, is part of its record, and an empty line is a record like any other.
 - A last record that has no terminator and survives is copied without one.
 - A pipe is refused as the input, since reading it twice would mean spilling all of it.
+- A run whose standard output is the input, as in `keepfirst FILE >> FILE`, is refused with exit code 1.
 - If the input changes during a run, the run fails with exit code 1, and anything that it has printed should be discarded. A change that keeps both the size and the modification time isn't noticed.
 - If `--out` is the input, by any name, the run also fails if the input is replaced or removed, and leaves it as it is. It looks last when the result is on the disk, so only a change in the instant before the rename is lost. With another output, a run goes on with the file that it opened.
 - A temporary file that gives back wrong bytes can't lose a record. It can leave a repeat in, or fail the run, perhaps with a message that the input changed.

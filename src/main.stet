@@ -46,15 +46,26 @@ Memory is FromText {
   }
 }
 
+data PrintsIntoInput {}
+
+fn is_input(file: io.Stat?, input: Input) -> Bool {
+  file is some(stat) and stat.is_same_file(input.opened_as)
+}
+
+// A program can be handed a stream that it may write to, but not look up.
+fn stat_standard_output() -> io.Stat? {
+  io.stat("/dev/stdout") catch io.Error { reason: :denied, .. } { none }
+}
+
 fn open(options: Options) -> (Input, Destination) {
   // OUT is looked at first, or a file that then took the input's name would pass for another one.
   old_output = if options.out is some(out) { io.stat(out.path()) } else { none }
   terminator: u8 = if options.zero_terminated { 0 } else { '\n' }
   input = Input.open(options.file.path(), terminator, chunk_size)
-  is_in_place = old_output is some(stat) and stat.is_same_file(input.opened_as)
   destination: Destination = match options.out {
+    none if is_input(stat_standard_output(), input) => fail PrintsIntoInput {}
     none => :standard_output
-    some(out) if is_in_place => :in_place(out.path(), input.opened_as)
+    some(out) if is_input(old_output, input) => :in_place(out.path(), input.opened_as)
     some(out) => :named(out.path())
   }
 
@@ -86,10 +97,15 @@ fn print_stats(summary: Summary) {
 }
 
 fn run_and_report(options: Options) -> u8 {
-  summary = run(options) catch e {
-    // After Ctrl-C or `| head`, the program ends by that signal, which needs no message.
-    if e.reason is :canceled or (e.reason is :closed and options.out is none) { return 1 }
-    return io.report(1, "keepfirst: {e}")
+  summary = run(options) catch failure {
+    return match failure {
+      PrintsIntoInput(_) =>
+        io.report(1, "keepfirst: standard output is the input. To replace the input, use --out")
+
+      // After Ctrl-C or `| head`, the program ends by that signal, which needs no message.
+      io.Error(e) if e.reason is :canceled or (e.reason is :closed and options.out is none) => 1
+      io.Error(e) => io.report(1, "keepfirst: {e}")
+    }
   }
 
   if options.stats { print_stats(summary) }
