@@ -23,4 +23,16 @@ def check(options, stop):
 with open("in", "w") as file:
     file.writelines(f"{number}\n" for number in range(10**6))
 
-check([], signal.SIGTERM)
+for stop in [signal.SIGINT, signal.SIGTERM, signal.SIGHUP]:
+    signal.signal(stop, signal.SIG_DFL)  # If this script ignored it, so would the program.
+    check([], stop)
+
+check(["-o", "/dev/stdout"], signal.SIGTERM)
+
+# A named pipe has no reader at first, and then one that reads nothing.
+os.mkfifo("pipe")
+os.symlink("pipe", "link")
+check(["-o", "pipe"], signal.SIGTERM)
+os.open("pipe", os.O_RDONLY | os.O_NONBLOCK)
+for name in ["pipe", "link"]:
+    check(["-o", name], signal.SIGTERM)
