@@ -23,4 +23,4 @@
 - A temporary file that gives back wrong bytes can't lose a record. It can leave a repeat in, or fail the run, perhaps with a message that the input changed.
 - If records average under about 8 bytes, the temporary file is larger than the input.
 - `--memory` is a target. The index of spilled blocks is extra, at under 1% of the temporary space. The positions of records that collide are also kept in memory. At most one core is used for each 16M.
-- Ctrl-C, SIGTERM and SIGHUP remove an unfinished `--out` file, and then end the program by that signal.
+- Ctrl-C, SIGTERM and SIGHUP remove an unfinished `--out` file, and then end the program by that signal. That can take 2 s if the reader of its output has paused.

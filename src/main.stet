@@ -12,6 +12,9 @@ import ./plan { Budget, Plan, chunk_size, memory_per_core }
 // All of the output comes from the function whose claims say what it is.
 claim never uses output.send except [passes.keep_first]
 
+// What a shell reports of a program that SIGPIPE has ended.
+const closed_pipe_code: u8 = 141
+
 // Prints each record of FILE once, where it first appears. A record is a line.
 data Options {
   file: cli.File,  // a regular file, since it's read more than once
@@ -48,13 +51,8 @@ Memory is FromText {
 
 data PrintsIntoInput {}
 
-fn is_input(file: io.Stat?, input: Input) -> Bool {
-  file is some(stat) and stat.is_same_file(input.opened_as)
-}
-
-// A program can be handed a stream that it may write to, but not look up.
-fn stat_standard_output() -> io.Stat? {
-  io.stat("/dev/stdout") catch io.Error { reason: :denied, .. } { none }
+fn are_same_file(first: io.Stat?, second: io.Stat?) -> Bool {
+  first is some(a) and second is some(b) and a.is_same_file(b)
 }
 
 fn open(options: Options) -> (Input, Destination) {
@@ -62,14 +60,20 @@ fn open(options: Options) -> (Input, Destination) {
   old_output = if options.out is some(out) { io.stat(out.path()) } else { none }
   terminator: u8 = if options.zero_terminated { 0 } else { '\n' }
   input = Input.open(options.file.path(), terminator, chunk_size)
-  destination: Destination = match options.out {
-    none if is_input(stat_standard_output(), input) => fail PrintsIntoInput {}
-    none => :standard_output
-    some(out) if is_input(old_output, input) => :in_place(out.path(), input.opened_as)
-    some(out) => :named(out.path())
-  }
-
+  destination = choose_destination(options.out?.path(), old_output, input.opened_as)
   (input, destination)
+}
+
+fn choose_destination(out: Path?, old_output: io.Stat?, source: io.Stat) -> Destination {
+  // A program can be handed a stream that it may write to, but not look up.
+  stdout = io.stat("/dev/stdout") catch io.Error { reason: :denied, .. } { none }
+  match out {
+    none if are_same_file(stdout, source) => fail PrintsIntoInput {}
+    none => :standard_output
+    some(path) if are_same_file(old_output, source) => :in_place(path, source)
+    some(_) if are_same_file(old_output, stdout) and stdout?.kind != :file => :standard_output
+    some(path) => :named(path)
+  }
 }
 
 fn run(options: Options) -> Summary {
@@ -102,8 +106,9 @@ fn run_and_report(options: Options) -> u8 {
       PrintsIntoInput(_) =>
         io.report(1, "keepfirst: standard output is the input. To replace the input, use --out")
 
-      // After Ctrl-C or `| head`, the program ends by that signal, which needs no message.
-      io.Error(e) if e.reason is :canceled or (e.reason is :closed and options.out is none) => 1
+      // Neither Ctrl-C nor `| head` needs a message.
+      io.Error(e) if e.reason is :canceled => 1
+      io.Error(e) if e.reason is :closed and options.out is none => closed_pipe_code
       io.Error(e) => io.report(1, "keepfirst: {e}")
     }
   }

@@ -1,5 +1,7 @@
 // Writes the result from a task of its own, so that the cores go on working while it's written.
+import exec
 import file_changes { Writer }
+import file_details
 import io
 import queue
 import tasks
@@ -47,17 +49,24 @@ pub fn write<R: Owned>(to: Destination, sync_every: Size, produce: fn() -> R fai
   result
 }
 
+// A plain print would block every task while its reader paused, even the one that handles signals.
 fn write_all(to: Destination, sync_every: Size) {
   match to {
-    :standard_output => io.with_stdout(add => while receive() is some(block) { add(block) })
+    :standard_output => each_block(io.write_stdout)
     :named(path) if is_plain_file(path) =>
       file_changes.save_by_writer(path, writer => save_all(edit writer, sync_every))
-    :named(path) => io.save_or_print(path, add => while receive() is some(block) { add(block) })
+    :named(path) if is_pipe(path) =>
+      exec.output_to(file_details.resolve_link(path), add => each_block(add))
+    :named(path) => io.save_or_print(path, add => each_block(add))
     :in_place(path, read_as) => file_changes.save_by_writer(path, writer => {
       save_all(edit writer, sync_every)
       prepare_to_replace(path, read_as, edit writer)
     })
   }
+}
+
+fn each_block(add: fn([u8]) fails io.Error) {
+  while receive() is some(block) { add(block) }
 }
 
 // Returns the next block, or none after the last.
@@ -69,7 +78,9 @@ pub fn receive() -> List<u8>? {
   }
 }
 
-// A link may lead to a standard stream, so links are left to `io.save_or_print`, as pipes are.
+fn is_pipe(path: Path) -> Bool { io.stat(path)?.kind == :pipe }
+
+// A link may lead to a standard stream, so links are left to `io.save_or_print`.
 fn is_plain_file(path: Path) -> Bool {
   stat = io.stat_no_follow(path) else return true
   stat.kind is :file
