@@ -83,6 +83,14 @@ def crafted_records_do_not_collide():
     assert check(rows + rng.choices(rows, k=len(rows)))["collisions"] == 0
 
 
+# In 47 bits, these would have one collision in 70 runs, and four in under one in 100 million.
+def rows_of_flags_seldom_collide():
+    flags = [b",".join(row) for row in itertools.product([b"0.0", b"1.0"], repeat=14)]
+    numbers = rng.sample(range(1 << 28), 2 * 10**6)
+    stats = check([flags[n >> 14] + b"," + flags[n % (1 << 14)] for n in numbers])
+    assert stats["collisions"] <= 3, stats
+
+
 # These do collide, whatever the seed. They differ only in the lowest bit of each half of a word,
 # and each such bit moves a block's sum by a 32-bit part of the key. So the sums crowd into about 35
 # bits, and a million rows have some 18 equal pairs. The chance of none is under one in a million.
@@ -102,4 +110,5 @@ exports_are_shuffled_and_then_in_order()
 one_record_fills_one_partition()
 records_are_larger_than_memory()
 crafted_records_do_not_collide()
+rows_of_flags_seldom_collide()
 records_that_collide_are_kept_once_each()
