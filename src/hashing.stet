@@ -1,7 +1,8 @@
 // A keyed hash that's built for vectors. It takes a record in blocks, and pads the last with zeros,
 // so a short record is one block, and has no loop whose length could be mispredicted.
 //
-// A block is summed as in UMAC's NH, so records can't be crafted to collide whatever the key.
+// A block is summed as in UMAC's NH. Records that are much alike can have the same sum for about
+// one key in 2^32, which is far more often than a fingerprint should, so there are two sums.
 import splitmix
 
 pub const hash_block = 256
@@ -12,7 +13,9 @@ const block_words = hash_block / 8
 // A block of ones and then one of zeros, from which a mask of any length can be sliced.
 const ones_then_zeros: List<u8> = List.filled(hash_block, u8(255)) + List.filled(hash_block, u8(0))
 
-pub type HashKey { words: [u64; block_words], for_state: u64, for_sum: u64 }
+pub type HashKey { first: SumKey, second: SumKey }
+
+data SumKey { words: [u64; block_words], for_sum: u64 }
 
 // What's known of a record after some whole blocks.
 pub type HashState = u64
@@ -20,10 +23,15 @@ pub type HashState = u64
 pub const initial_state: HashState = 0
 
 pub fn HashKey.new(seed: u64) -> HashKey {
-  var generator = seed, words = [u64(0); block_words]
+  var generator = seed
+  first = SumKey.draw(edit generator)
+  HashKey { first, second: SumKey.draw(edit generator) }
+}
+
+fn SumKey.draw(edit generator: u64) -> SumKey {
+  var words = [u64(0); block_words]
   for edit word in words { word = splitmix.next(edit generator) }
-  for_state = splitmix.next(edit generator)
-  HashKey { words, for_state, for_sum: splitmix.next(edit generator) }
+  SumKey { words, for_sum: splitmix.next(edit generator) }
 }
 
 // The hash of a record that goes on with `bytes`. It depends on nothing else, such as where the
@@ -108,6 +116,11 @@ proof fn words_mask_as_bytes_do(bytes: [u8], mask: [u8], masked: [u8], at: Size)
 }
 
 inline fn HashKey.mix(self, state: HashState, words: [u64; block_words]) -> HashState {
+  (a, b) = (state ^ @first.sum(words), @second.sum(words))
+  (a *% b) ^ a.mul_high(b)
+}
+
+inline fn SumKey.sum(self, words: [u64; block_words]) -> u64 {
   var sums = [u64(0); lanes]
   for row in 0..block_words / lanes {
     for lane in 0..lanes {
@@ -118,6 +131,5 @@ inline fn HashKey.mix(self, state: HashState, words: [u64; block_words]) -> Hash
 
   var sum: u64 = 0
   for lane in 0..lanes { sum = sum +% sums[lane] }
-  (a, b) = (state ^ @for_state, sum ^ @for_sum)
-  (a *% b) ^ a.mul_high(b)
+  sum ^ @for_sum
 }

@@ -91,19 +91,6 @@ def rows_of_flags_seldom_collide():
     assert stats["collisions"] <= 3, stats
 
 
-# These do collide, whatever the seed. They differ only in the lowest bit of each half of a word,
-# and each such bit moves a block's sum by a 32-bit part of the key. So the sums crowd into about 35
-# bits, and a million rows have some 18 equal pairs. The chance of none is under one in a million.
-def records_that_collide_are_kept_once_each():
-    low_bits = [struct.pack("<14I", *bits) for bits in itertools.product([0, 1], repeat=14)]
-    rows = [low_bits[n >> 14] + low_bits[n % (1 << 14)] for n in rng.sample(range(1 << 28), 10**6)]
-
-    # A pair comes as A, B, A, B. The last three all differ from their originals, and the first of
-    # those has to be kept, and the other two dropped.
-    assert check(rows + rows, "16M")["collisions"] >= 3
-    assert check(rows + rng.sample(rows, len(rows)), "256M")["collisions"] >= 3
-
-
 overlapping_exports_spill_little()
 shuffled_repeats_spill_a_few_bytes_each()
 exports_are_shuffled_and_then_in_order()
@@ -111,4 +98,3 @@ one_record_fills_one_partition()
 records_are_larger_than_memory()
 crafted_records_do_not_collide()
 rows_of_flags_seldom_collide()
-records_that_collide_are_kept_once_each()
