@@ -31,6 +31,7 @@ pub fn keep_first(input: Input, temp_folder: Path, plan: Plan, seed: u64) -> Sum
 
   // Nothing goes to the output but what's in the transcript, and only the temporary file is
   // written.
+  claim Copier.new.calls.size <= 1
   claim never uses output.Outbox except [survivors.BlockSender.flush]
   claim never uses files except [files.read, Spill.create, Spill.store]
 
@@ -70,6 +71,7 @@ fn find_suspects(input: Input, spill: Spill, plan: Plan, seed: u64) -> (List<Run
 
 // The copy follows close behind the check, so it uses the bytes that were read for that.
 fn check_and_copy(input: Input, spill: Spill, take found: List<Run>, plan: Plan) -> Copier {
+  claim Copier.new.calls.size <= 1
   claim never uses files except [files.read]
   claim every contents: List<u8> {
     if succeeds and input.holds(contents) { result.is_sound(input, contents) }

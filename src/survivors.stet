@@ -140,8 +140,9 @@ fn Copier.copy_past(edit self, input: Input, piece: Checked, drops: [Entry]) {
   @position = max(position, piece.end)
 }
 
-// Gathers the output into whole blocks, since the system writes fastest at round offsets.
-type BlockSender {
+// Gathers the output into whole blocks, since the system writes fastest at round offsets. It's
+// unique because what a copy of it sent would be missing from the transcript.
+unique type BlockSender {
   block_size: ChunkSize,
   block: List<u8> = [],
   sent: ProofOnly<List<u8>> = proof_only([]),  // only `flush` changes this
