@@ -18,7 +18,7 @@ Build it with `stet build`, which writes tmp/main.
 | `-T`, `--temp-dir DIR` | Where to spill, in place of $TMPDIR or /tmp |
 | `--stats` | Print the counts of records, drops, collisions and temporary bytes to standard error |
 
-The input has to be a regular file, and mustn't change during the run. The exit code is 1 if a file can't be read or written, and 2 for a wrong command line. It knows nothing of CSV quoting, so don't use it on rows that have line breaks inside them.
+The input has to be a regular file, and mustn't change during the run. Don't replace a file that another program still has open to write, such as a live log, since what it writes later would be lost. The exit code is 1 if a file can't be read or written, and 2 for a wrong command line. It knows nothing of CSV quoting, so don't use it on rows that have line breaks inside them.
 
 ## How it works
 src/passes.stet runs four passes. The first three use all cores, and the last follows close behind the third, so that it copies the bytes that were read for the check.
@@ -58,12 +58,15 @@ That proof stops at the suspects. Beyond it, these steps are proved one at a tim
 
 Also proved:
 - The passes write to no file but the temporary one, whose allocator never hands out a block that's in use.
+- The last check of a run in place comes after a sync, and passes only if the name leads to the same file, with the same size and time. That every such run makes the check is only tested.
 - For any budget and number of cores, the sizes that are planned for the tables, the pieces and a batch each fit in the budget. What a run really takes is only tested.
 
 ## What's only tested
 - **That every repeat is dropped in the end, so that a second run removes nothing.** What isn't proved of it is that the steps above join up, that blocks read back from the temporary file, and that a record which differs from its original is still dropped if it repeats some other record. A slip there could leave a repeat in, but couldn't lose a record.
-- **That a run succeeds.** For both of these, the whole is compared with a plain version, with fingerprints as short as 0 bits, and is run again on its own output. test/large.py does that with the built program, on records that are crafted to collide in its real hash among others.
+- **That a run succeeds.** For both of these, the whole is compared with a plain version, with fingerprints as short as 0 bits, and is run again on its own output. test/large.py does that with the built program, and test/collide.py does it on so many records that their real fingerprints collide.
 - **Memory.** test/memory.py holds the built program to a quarter over `--memory`, on files of up to 400 MB, records of five times the budget, and millions of short or empty ones.
+- That the options choose the right terminator and output, and that a signal ends a run.
+- That similar records seldom collide.
 - The temporary space, the counts of `--stats`, and a kill, a power cut or a failing disk during a save.
 
 ## What's checked at run time
