@@ -16,6 +16,16 @@ pub table Letter | byte: u8 {
 
 pub fn spell(letters: [Letter]) -> List<u8> { letters.map(letter => letter.byte) }
 
+// The same for CSV, where any mix of these has quotes of every kind.
+pub table CsvLetter | byte: u8 {
+  a | 'a'
+  comma | ','
+  quote | '"'
+  newline | '\n'
+}
+
+pub fn spell_csv(letters: [CsvLetter]) -> List<u8> { letters.map(letter => letter.byte) }
+
 pub fn input_of(contents: [u8], chunk_size: ChunkSize) -> Input {
   io.save("in", contents, durable: false)
   Input.open("in", '\n', chunk_size)
@@ -73,4 +83,46 @@ pub fn plain_keep_first(contents: [u8], terminator: u8 = '\n') -> List<u8> {
   }
 
   output
+}
+
+// The rows have their newlines. If a quote is never closed, the last row is all that's left.
+pub data PlainCsv { rows: List<List<u8>> = [], unclosed_line: Int? = none }
+
+// The rules for rows, a field at a time. This too calls nothing of the program's.
+pub fn plain_csv(contents: [u8], delimiter: u8 = ',') -> PlainCsv {
+  var csv = PlainCsv {}, row_start = 0, at = 0
+  while at < contents.size {
+    if contents[at] == '"' {
+      at = plain_closing_quote(contents, at) else {
+        csv.unclosed_line = 1 + contents[..at].count(byte => byte == '\n')
+        break
+      }
+    }
+
+    while at < contents.size and contents[at] != delimiter and contents[at] != '\n' { at += 1 }
+    if contents.get(at) == '\n' {
+      csv.rows.push(contents[row_start..=at])
+      row_start = at + 1
+    }
+
+    at += 1
+  }
+
+  if row_start < contents.size { csv.rows.push(contents[row_start..]) }
+  csv
+}
+
+fn plain_closing_quote(contents: [u8], opening: Int) -> Int? {
+  var at = opening + 1
+  while at < contents.size {
+    if contents[at..].starts_with(`""`) {
+      at += 2
+    } else if contents[at] == '"' {
+      return at
+    } else {
+      at += 1
+    }
+  }
+
+  none
 }
