@@ -1,3 +1,4 @@
+import random
 import ./helpers { CsvLetter, plain_csv, spell_csv }
 
 const commas = Format.csv(',')
@@ -45,4 +46,16 @@ test "rows end where the plain version's do, wherever the reads divide them" (
   letters: List<CsvLetter>,
 ) {
   expect_plain_rows(spell_csv(letters), each(1, 3, 1000))
+}
+
+test "quotes of every kind are followed across the edge of a mask" {
+  set_time_limit(120s)
+  edge = List.filled_by(4, _ => each(CsvLetter.all).byte)
+  expect_plain_rows(concat([each("a", "\""), "a".repeat(61), edge, "a\n".repeat(40)]), 1000)
+}
+
+test "long rows end where the plain version's do, however thick their quotes" (seed: u32) {
+  var rng = random.new(seed)
+  mix = CsvLetter.all.flat_map(letter => List.filled(1 << rng.below(6), letter.byte))
+  expect_plain_rows(List.filled_by(600, _ => mix[rng.below(mix.size)]), 64 + rng.below(300))
 }

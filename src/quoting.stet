@@ -1,0 +1,56 @@
+// Follows CSV's quotes through 64 bytes at once, with no branch. In each mask, bit k is for byte k.
+
+pub const mask_size = 64
+
+// All that has to be known of the bytes so far. Every record starts with `may_open`.
+pub type Quoting =
+  | may_open  // at a field's start, or after a closing quote, so that `""` closes and opens again
+  | unquoted  // in ordinary text, where a quote is ordinary too
+  | quoted
+
+// The quoting after each byte.
+pub data Quotings { unquoted: u64, quoted: u64 }
+
+// As if every byte had left this quoting.
+pub inline fn Quotings.all(quoting: Quoting) -> Quotings {
+  Quotings { unquoted: fill(quoting is :unquoted), quoted: fill(quoting is :quoted) }
+}
+
+pub inline fn Quotings.last(self) -> Quoting {
+  if @quoted >> 63 == 1 { :quoted } else if @unquoted >> 63 == 1 { :unquoted } else { :may_open }
+}
+
+// Returns the quotings of the next 64 bytes. A separator is a delimiter or a newline.
+//
+// If every quote opened or closed, the quoted bytes would be those after an odd number of quotes.
+// A quote in ordinary text can turn that around from the next field on. So this finds the ordinary
+// text both ways, and then works out which way holds in each field.
+pub inline fn Quotings.next(self, quotes: u64, separators: u64) -> Quotings {
+  odd = running_parity(quotes) ^ fill(@quoted >> 63 == 1)
+  others = ~(quotes | separators)
+  was_unquoted = @unquoted >> 63
+  text_if_straight = extend(others & ~odd, ~separators, was_unquoted)
+  text_if_turned = extend(others & odd, ~separators, 0)
+
+  // A separator that follows ordinary text isn't quoted, whatever the count is.
+  turns = separators & odd & ((text_if_straight <<% 1) | was_unquoted)
+  turns_back = separators & ~odd & (text_if_turned <<% 1)
+  turned = extend(turns, ~turns_back, 0)
+  unquoted = (text_if_straight & ~turned) | (text_if_turned & turned)
+  Quotings { unquoted, quoted: (odd ^ turned) & ~unquoted }
+}
+
+inline fn fill(is_set: Bool) -> u64 { if is_set { u64.max_value() } else { 0 } }
+
+// Each bit of the result says whether an odd number of bits are set, up to and including it.
+inline fn running_parity(bits: u64) -> u64 {
+  var parity = bits
+  for level in 0..6 { parity ^= parity <<% (1 << level) }
+  parity
+}
+
+// Extends each of `starts` up to the end of its run of `runs`, as a sum's carry does. `carry` is 1
+// for a start below the lowest bit.
+inline fn extend(starts: u64, runs: u64, carry: u64) -> u64 {
+  starts | (runs & ~(runs +% starts +% carry))
+}
