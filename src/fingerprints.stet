@@ -6,6 +6,7 @@ import ./hashing { HashKey, HashState, hash_block, initial_state }
 import ./input { Input, Window, repeats_are_equal_records }
 import ./originals { is_repeated }
 import ./runs { Entry, is_rising }
+import ./segments { Segment, cut, reach }
 import ./spill { Spill }
 import ./suspects { PartitionBits, Partitions, entries_of_all }
 import ./terminators { Terminators, lists_terminators }
@@ -59,18 +60,6 @@ pub fn scan(
   scanned = scan_segments(input, spill, scheme, bits, segments)
   proof segments_join(scheme, input, segments, scanned, input.size)
   scanned
-}
-
-data Segment { start: Size, end: Size } where start <= end
-
-fn cut(total: Size, size: Size) -> List<Segment> {
-  require size > 0
-  claim reach(result, total)
-
-  List.filled_by(total.ceil_div(size), index => Segment {
-    start: index * size,
-    end: min(index * size + size, total),
-  })
 }
 
 fn scan_segments(
@@ -134,7 +123,7 @@ fn scan_segment(
     spec from = record.position
     size =
       window.load_padded(input, record.hashed_to, max(input.chunk_size, hash_block), hash_block)
-    ends.find(window.padded()[..size], input.terminator)
+    ends.find(window.padded()[..size], input.terminator())
     hash_records(
       input,
       key,
@@ -184,7 +173,7 @@ fn first_record(input: Input, edit window: Window, start: Size, end: Size) -> Si
 
     window.load(input, position, input.read_size_after(position + 1 - start))
     bytes = window.bytes_from(position)
-    if bytes.find(input.terminator) is some(offset) { return position + offset + 1 }
+    if bytes.find(input.terminator()) is some(offset) { return position + offset + 1 }
     position += bytes.size
   }
 
@@ -207,7 +196,7 @@ simd fn hash_records(
   edit entries: List<Entry>,
 ) {
   proved require key == HashKey(scheme.seed) and entries.is_empty() and size <= bytes.size
-  proved require lists_terminators(ends, bytes[..size], input.terminator, size)
+  proved require lists_terminators(ends, bytes[..size], input.terminator(), size)
   proved require record.position <= record.hashed_to
   claim old record.position <= record.position <= record.hashed_to
   claim every contents: List<u8> {

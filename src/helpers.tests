@@ -1,7 +1,7 @@
 import io
 import queue
 import ./hashing { HashKey, hash_block, initial_state }
-import ./input { ChunkSize, Input, Window }
+import ./input { CheckpointBits, ChunkSize, Input, Window }
 import ./output { Message }
 import ./pieces { Piece, Span, Workspace }
 import ./runs { Entry, Run }
@@ -18,10 +18,10 @@ pub fn spell(letters: [Letter]) -> List<u8> { letters.map(letter => letter.byte)
 
 // The same for CSV, where any mix of these has quotes of every kind.
 pub table CsvLetter | byte: u8 {
-  a | 'a'
-  comma | ','
-  quote | '"'
-  newline | '\n'
+  a                 | 'a'
+  comma             | ','
+  quote             | '"'
+  newline           | '\n'
 }
 
 pub fn spell_csv(letters: [CsvLetter]) -> List<u8> { letters.map(letter => letter.byte) }
@@ -29,6 +29,10 @@ pub fn spell_csv(letters: [CsvLetter]) -> List<u8> { letters.map(letter => lette
 pub fn input_of(contents: [u8], chunk_size: ChunkSize) -> Input {
   io.save("in", contents, durable: false)
   Input.open("in", '\n', chunk_size)
+}
+
+pub fn rows_of(contents: [u8], chunk_size: ChunkSize, bits: CheckpointBits = 2) -> Input {
+  input_of(contents, chunk_size).into_rows(',', bits, 3)
 }
 
 pub fn hash_of(record: [u8], seed: u64) -> u64 {

@@ -1,7 +1,10 @@
 // Reads the records of the input file by position, without ever holding a whole one.
-part records
+part records, rows
 
 import io
+import ./formats { Delimiter, Format }
+import ./quoting { Quoting }
+import ./segments { Segment, cut }
 
 // The least that's worth asking the system for. A smaller read costs about as much.
 const small_read = 2048
@@ -14,8 +17,10 @@ pub type Input {
   file: io.File,
   pub readonly opened_as: io.Stat,
   pub readonly size: Size,
-  pub readonly terminator: u8,
+  pub readonly format: Format,
   pub readonly chunk_size: ChunkSize,  // how much to read at a time when reading in order
+  checkpoints: List<Quoting> = [],     // only for CSV
+  checkpoint_bits: CheckpointBits = 0,
 }
 
 pub fn Input.open(path: Path, terminator: u8, chunk_size: ChunkSize) -> Input {
@@ -23,8 +28,10 @@ pub fn Input.open(path: Path, terminator: u8, chunk_size: ChunkSize) -> Input {
   opened_as = file.stat()
   if opened_as.kind is :folder { fail file.error(:is_folder) }
   if opened_as.kind is not :file { fail file.error(:not_file) }
-  Input { file, size: opened_as.size, opened_as, terminator, chunk_size }
+  Input { file, size: opened_as.size, opened_as, format: :lines(terminator), chunk_size }
 }
+
+pub fn Input.terminator(self) -> u8 { @format.terminator() }
 
 pub fn Input.changed_error(self) -> io.Error { @file.error(:changed) }
 
@@ -67,7 +74,7 @@ pub fn Window.load(edit self, input: Input, position: Size, wanted: Int) {
   @filled = 0
   @buffer.grow_to(count, 0)
   if input.file.read_at(position, edit @buffer[..in_file]) < in_file { fail input.changed_error() }
-  if in_file < count { @buffer[in_file] = input.terminator }
+  if in_file < count { @buffer[in_file] = input.terminator() }
   (@start, @filled) = (position, count)
 }
 
@@ -112,7 +119,7 @@ pub fn Window.each_piece(edit self, input: Input, start: Size, visit: fn([u8])) 
   loop {
     @reach(input, start + done, input.read_size_after(done))
     bytes = @bytes_from(start + done)
-    end = bytes.find_or_end(input.terminator)
+    end = bytes.find_or_end(input.terminator())
     visit(bytes[..end])
     if end < bytes.size { return }
     done += end
@@ -140,7 +147,7 @@ pub fn Window.record_size(edit self, input: Input, start: Size) -> Size {
 
     @reach(input, start + done, input.read_size_after(done))
     bytes = @bytes_from(start + done)
-    if bytes.find(input.terminator) is some(end) { return done + end + 1 }
+    if bytes.find(input.terminator()) is some(end) { return done + end + 1 }
     done += bytes.size
   }
 }
@@ -164,7 +171,7 @@ pub fn Window.load_record(edit self, input: Input, position: Size) {
 
   if position == 0 { return }
   @reach(input, position - 1, input.read_size_after(0))
-  if @bytes_from(position - 1)[0] != input.terminator { fail input.changed_error() }
+  if @bytes_from(position - 1)[0] != input.terminator() { fail input.changed_error() }
 }
 
 // Compares single records, however long they are.
@@ -238,7 +245,7 @@ fn Input.size_if_identical(
     later_window.reach(self, later + done, @read_size_after(done))
     expected = earlier_window.bytes_from(earlier + done)
     actual = later_window.bytes_from(later + done).first_items(expected.size)
-    if actual.find(@terminator) is some(end) {
+    if actual.find(@terminator()) is some(end) {
       return if actual[..end + 1] == expected[..end + 1] { done + end + 1 } else { none }
     }
 

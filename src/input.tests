@@ -1,5 +1,5 @@
 import system { FakeDisk }
-import ./helpers { input_of }
+import ./helpers { CsvLetter, input_of, plain_csv, rows_of, spell_csv }
 
 with Fs, Disk, FileInfo, FileControl = FakeDisk.new()
 
@@ -56,4 +56,28 @@ test "a read fails if its bytes have gone" {
   io.open_to_write("in").resize(6)
   var window = Window()
   expect window.load(input, 4, 4) fails io.Error { reason: :changed, .. }
+}
+
+test "the quoting is known everywhere, or else the unclosed quote is" (letters: List<CsvLetter>) {
+  contents = spell_csv(letters)
+  (chunk_size, bits, segment_count) = each((1, 0, 100), (3, 2, 3), (100, 1, 1), (7, 9, 2))
+  unclosed_line = plain_csv(contents).unclosed_line
+  input = input_of(contents, chunk_size)
+      .into_rows(',', bits, segment_count) catch UnclosedQuote(e) {
+    expect e.line == unclosed_line
+    return
+  }
+
+  expect unclosed_line is none
+  var window = Window(), expected = Quoting.may_open
+  for position in 0..=contents.size {
+    expect window.read_quoting(input, position) == expected
+    if contents.get(position) is some(byte) { expected = input.format.step(expected, byte) }
+  }
+}
+
+test "an unclosed quote's line counts quoted newlines, and isn't that of a doubled quote" {
+  (contents, line) =
+    each(("\"", 1), ("\"\"\"\n\"\"", 1), ("\"\n\",5\",\"\n\"\"\n", 2), ("\n\n\"", 3))
+  expect rows_of(contents, each(1, 2, 100)) fails UnclosedQuote(e) and e.line == line
 }

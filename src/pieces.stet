@@ -145,7 +145,7 @@ pub fn Piece.read(input: Input, span: Span, take window: Window, edit space: Wor
   piece.window.load(input, start, end - start)
   if span.suspects.is_empty() { return piece }
 
-  space.terminators.find(piece.window.bytes_from(start), input.terminator)
+  space.terminators.find(piece.window.bytes_from(start), input.terminator())
   if not place_suspects(span, space.terminators, edit space.distances) {
     fail input.changed_error()
   }

@@ -40,7 +40,9 @@ pub inline fn Quotings.next(self, quotes: u64, separators: u64) -> Quotings {
   Quotings { unquoted, quoted: (odd ^ turned) & ~unquoted }
 }
 
-inline fn fill(is_set: Bool) -> u64 { if is_set { u64.max_value() } else { 0 } }
+inline fn fill(is_set: Bool) -> u64 {
+  if is_set { u64.max_value() } else { 0 }
+}
 
 // Each bit of the result says whether an odd number of bits are set, up to and including it.
 inline fn running_parity(bits: u64) -> u64 {

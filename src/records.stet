@@ -8,7 +8,7 @@ pub spec fn Input.holds(self, contents: [u8]) -> Bool {
 
 // It's as if there were terminators on both sides of the file.
 spec fn Input.byte_at(self, contents: [u8], position: Int) -> u8 {
-  contents.get(position) else @terminator
+  contents.get(position) else @terminator()
 }
 
 pub spec fn Input.has_bytes_at(self, contents: [u8], position: Int, bytes: [u8]) -> Bool {
@@ -17,14 +17,14 @@ pub spec fn Input.has_bytes_at(self, contents: [u8], position: Int, bytes: [u8])
 
 // Whether a record starts here, or the last one has ended.
 pub spec fn Input.is_boundary(self, contents: [u8], position: Int) -> Bool {
-  @byte_at(contents, position - 1) == @terminator
+  @byte_at(contents, position - 1) == @terminator()
 }
 
 // Whether the records at `a` and `b` both have at least `count` bytes, and agree in those.
 spec fn Input.agree_for(self, contents: [u8], a: Int, b: Int, count: Int) -> Bool {
   every i in 0..count {
     @byte_at(contents, a + i) == @byte_at(contents, b + i)
-      and @byte_at(contents, b + i) != @terminator
+      and @byte_at(contents, b + i) != @terminator()
   }
 }
 
@@ -32,8 +32,8 @@ spec fn Input.agree_for(self, contents: [u8], a: Int, b: Int, count: Int) -> Boo
 pub spec fn Input.are_identical(self, contents: [u8], a: Int, b: Int, size: Int) -> Bool {
   size > 0
     and @agree_for(contents, a, b, size - 1)
-    and @byte_at(contents, a + size - 1) == @terminator
-    and @byte_at(contents, b + size - 1) == @terminator
+    and @byte_at(contents, a + size - 1) == @terminator()
+    and @byte_at(contents, b + size - 1) == @terminator()
 }
 
 // Whether a whole record before this one is identical to it.
@@ -50,7 +50,7 @@ pub spec fn Input.is_repeat(self, contents: [u8], position: Int) -> Bool {
 pub spec fn Input.record_from(self, contents: [u8], position: Int) -> [u8] {
   if not (0 <= position <= contents.size) { return [] }
   rest = contents[position..]
-  rest[..rest.find_or_end(@terminator)]
+  rest[..rest.find_or_end(@terminator())]
 }
 
 // What `is_repeat` means, said another way.
@@ -119,9 +119,9 @@ spec fn Input.size_within(self, contents: [u8], position: Int, end: Int) -> Int 
   claim if position < end and @is_boundary(contents, end) {
     0 < result <= end - position
       and @is_boundary(contents, position + result)
-      and every at in position..position + result - 1 { @byte_at(contents, at) != @terminator }
+      and every at in position..position + result - 1 { @byte_at(contents, at) != @terminator() }
   }
 
-  if position >= end or @byte_at(contents, position) == @terminator { return 1 }
+  if position >= end or @byte_at(contents, position) == @terminator() { return 1 }
   1 + @size_within(contents, position + 1, end)
 }

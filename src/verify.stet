@@ -453,7 +453,7 @@ simd fn find_mismatches(
     }
 
     at = original - start
-    is_whole = original == 0 or originals[at - 1] == input.terminator
+    is_whole = original == 0 or originals[at - 1] == input.terminator()
     if not (is_whole and are_equal(originals[at..][..size], held.from(offset)[..size])) {
       mismatches.push(Mismatch { position: held.start + offset, original, size })
     }

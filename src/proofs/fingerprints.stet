@@ -47,12 +47,6 @@ proof fn entries_before(scheme: Scheme, input: Input, start: Size, limit: Size, 
   entries_are_the_records(scheme, input, limit, end)
 }
 
-// Whether the segments follow one another from 0 to `end`.
-spec fn reach(segments: [Segment], end: Int) -> Bool {
-  (segments.last()?.end else 0) == end
-    and every index, segment in segments { segment.start == (segments.get(index - 1)?.end else 0) }
-}
-
 spec fn Scheme.has_scanned(
   self,
   input: Input,
@@ -102,7 +96,7 @@ spec fn OpenRecord.is_from(self, key: HashKey, input: Input, contents: [u8]) -> 
 }
 
 proof fn record_goes_on(input: Input, position: Int, bytes: [u8]) {
-  require not bytes.has(input.terminator)
+  require not bytes.has(input.terminator())
   claim every contents: List<u8> {
     if input.has_bytes_at(contents, position, bytes) {
       bytes.is_prefix_of(input.record_from(contents, position))
@@ -114,7 +108,7 @@ proof fn record_goes_on(input: Input, position: Int, bytes: [u8]) {
 }
 
 proof fn record_ends(scheme: Scheme, input: Input, record: OpenRecord, bytes: [u8], end: Size) {
-  require not bytes.has(input.terminator), end == record.hashed_to + bytes.size + 1
+  require not bytes.has(input.terminator()), end == record.hashed_to + bytes.size + 1
   claim every contents: List<u8> {
     key = HashKey(scheme.seed)
     if record.is_from(key, input, contents)
