@@ -5,6 +5,7 @@ import cores
 import ./hashing { HashKey, HashState, hash_block, initial_state }
 import ./input { Input, Window, repeats_are_equal_records }
 import ./originals { is_repeated }
+import ./quoting { Quoting }
 import ./runs { Entry, is_rising }
 import ./segments { Segment, cut, reach }
 import ./spill { Spill }
@@ -107,7 +108,13 @@ fn scan_segment(
   position = first_record(input, edit window, start, end) else return partitions
   proof entries_are_the_records(scheme, input, start, min(position, end))
   key = HashKey(scheme.seed)
-  var record = OpenRecord { position, hashed_to: position, state: initial_state }
+  var record = OpenRecord {
+    position,
+    hashed_to: position,
+    state: initial_state,
+    quoting: :may_open,
+  }
+
   while record.position < end {
     invariant partitions.are_intact(bits)
       and entries.is_empty()
@@ -123,7 +130,7 @@ fn scan_segment(
     spec from = record.position
     size =
       window.load_padded(input, record.hashed_to, max(input.chunk_size, hash_block), hash_block)
-    ends.find(window.padded()[..size], input.terminator())
+    ends.find(window.padded()[..size], input.format, record.quoting)
     hash_records(
       input,
       key,
@@ -166,6 +173,7 @@ fn first_record(input: Input, edit window: Window, start: Size, end: Size) -> Si
 
   if start == 0 { return 0 }
   var position = start - 1
+  var quoting = window.read_quoting(input, position)
   while position < end {
     invariant every contents: List<u8> {
       if input.holds(contents) { has_no_boundary(input, contents, start, position + 1) }
@@ -173,15 +181,16 @@ fn first_record(input: Input, edit window: Window, start: Size, end: Size) -> Si
 
     window.load(input, position, input.read_size_after(position + 1 - start))
     bytes = window.bytes_from(position)
-    if bytes.find(input.terminator()) is some(offset) { return position + offset + 1 }
+    if input.format.find_end(edit quoting, bytes) is some(offset) { return position + offset + 1 }
     position += bytes.size
   }
 
   none
 }
 
-// The record that the next read begins in. Its whole blocks before that read are in `state`.
-data OpenRecord { position: Size, hashed_to: Size, state: HashState }
+// The record that the next read begins in. Its whole blocks before that read are in `state`, and
+// `quoting` is as they left it.
+data OpenRecord { position: Size, hashed_to: Size, state: HashState, quoting: Quoting }
 
 // Adds an entry for each record that ends in one read, and moves `record` on to the one that's
 // left.
@@ -196,7 +205,7 @@ simd fn hash_records(
   edit entries: List<Entry>,
 ) {
   proved require key == HashKey(scheme.seed) and entries.is_empty() and size <= bytes.size
-  proved require lists_terminators(ends, bytes[..size], input.terminator(), size)
+  proved require lists_terminators(ends, bytes[..size], input.format, record.quoting, size)
   proved require record.position <= record.hashed_to
   claim old record.position <= record.position <= record.hashed_to
   claim every contents: List<u8> {
@@ -208,9 +217,9 @@ simd fn hash_records(
   }
 
   start = record.hashed_to
-  var position = record.position, state = record.state, at: Size = 0
+  var position = record.position, state = record.state, quoting = record.quoting, at: Size = 0
   for done, end in ends {
-    spec open = OpenRecord { position, hashed_to: start + at, state }
+    spec open = OpenRecord { position, hashed_to: start + at, state, quoting }
 
     invariant at == (if done == 0 { 0 } else { ends[done - 1] + 1 })
       and Size.of(start + at) is not none
@@ -228,11 +237,16 @@ simd fn hash_records(
     hash = key.finish(state, bytes[at..], end - at)
     entries.push(Entry { position, value: scheme.shorten(hash) })
     at = Int(end) + 1
-    (position, state) = (next, initial_state)
+    (position, state, quoting) = (next, initial_state, :may_open)
   }
 
   hashed_to = start + size - (size - at) % hash_block
   proof record_goes_on(input, start + at, bytes[at..size])
   proof record_goes_on(input, start + at, bytes[at..hashed_to - start])
-  record = OpenRecord { position, hashed_to, state: key.absorb(state, bytes[at..size]) }
+  record = OpenRecord {
+    position,
+    hashed_to,
+    state: key.absorb(state, bytes[at..size]),
+    quoting: input.format.quoting_after(quoting, bytes[at..hashed_to - start]),
+  }
 }

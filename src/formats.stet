@@ -59,6 +59,7 @@ pub inline fn Format.next_ends(self, edit quotings: Quotings, bytes: [u8], at: S
 pub simd fn Format.quoting_after(self, first: Quoting, bytes: [u8]) -> Quoting {
   claim result == @quoting_at(first, bytes, bytes.size)
 
+  if self is :lines(_) { return first }
   var quotings = Quotings.all(first), done: Size = 0
   while done + mask_size <= bytes.size {
     _ = @next_ends(edit quotings, bytes, done)

@@ -130,3 +130,8 @@ fn plain_closing_quote(contents: [u8], opening: Int) -> Int? {
 
   none
 }
+
+// Adds a quote at the end, if one is missing.
+pub fn closed(contents: [u8]) -> List<u8> {
+  concat([contents, if plain_csv(contents).unclosed_line is none { "" } else { "\"" }])
+}

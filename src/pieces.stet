@@ -145,17 +145,16 @@ pub fn Piece.read(input: Input, span: Span, take window: Window, edit space: Wor
   piece.window.load(input, start, end - start)
   if span.suspects.is_empty() { return piece }
 
-  space.terminators.find(piece.window.bytes_from(start), input.terminator())
+  var edge = Window()
+  quoting = edge.read_quoting(input, start)
+  space.terminators.find(piece.window.bytes_from(start), input.format, quoting)
   if not place_suspects(span, space.terminators, edit space.distances) {
     fail input.changed_error()
   }
 
   // Only the byte before the piece can show that a record starts with it. That has a read of its
   // own, since a window just over a power of two would take much more memory.
-  if space.distances[0] > 0 {
-    var edge = Window()
-    edge.load_record(input, start)
-  }
+  if space.distances[0] > 0 { edge.load_record(input, start) }
 
   ends = space.terminators.offsets()
   piece.stretches = join_stretches(start, ends, space.distances[..ends.size], span.suspects.size)

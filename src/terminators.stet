@@ -1,7 +1,8 @@
-// Finds all the terminators in a buffer at once, which costs far less than a search for each.
+// Finds all the terminators in a buffer at once, which costs far less than a search for each. A
+// newline in a quoted field isn't one.
 import masks
-
-const row_size = 64
+import ./formats { Format }
+import ./quoting { Quoting, Quotings, mask_size }
 
 pub const max_buffer_size = 1 << 30
 
@@ -9,7 +10,7 @@ pub const max_buffer_size = 1 << 30
 pub type Terminators {
   found: List<u32> = [],
   count: Size = 0,
-  earlier: List<u32> = [],  // for each row, how many the rows before it have
+  earlier: List<u32> = [],  // for each block of 64 bytes, how many the blocks before it have
 }
   claim @count <= @found.size
 
@@ -18,67 +19,91 @@ pub fn Terminators.new() -> Terminators { Terminators {} }
 pub fn Terminators.offsets(self) -> [u32] { @found[..@count] }
 
 // Whether `offsets` are those of all the terminators before `end`, in order.
-pub spec fn lists_terminators(offsets: [u32], bytes: [u8], terminator: u8, end: Int) -> Bool {
+pub spec fn lists_terminators(
+  offsets: [u32],
+  bytes: [u8],
+  format: Format,
+  first: Quoting,
+  end: Int,
+) -> Bool {
   end <= bytes.size
-    and (every i in 0..offsets.size { offsets[i] < end and bytes[offsets[i]] == terminator })
+    and (every i in 0..offsets.size {
+      offsets[i] < end and format.ends_at(first, bytes, offsets[i])
+    })
     and (every j in 0..offsets.size {
       every i in 0..j { offsets[i] < offsets[j] }
     })
     and every at in 0..end {
-      if bytes[at] == terminator {
+      if format.ends_at(first, bytes, at) {
         any i in 0..offsets.size { offsets[i] == at }
       }
     }
 }
 
-pub fn Terminators.find(edit self, bytes: [u8], terminator: u8) {
+// `first` is the quoting before the bytes.
+pub fn Terminators.find(edit self, bytes: [u8], format: Format, first: Quoting) {
   require bytes.size <= max_buffer_size
-  claim lists_terminators(@offsets(), bytes, terminator, bytes.size)
+  claim lists_terminators(@offsets(), bytes, format, first, bytes.size)
 
-  whole_rows = bytes.size / row_size
-  @earlier.grow_to(whole_rows + 1, 0)
-  var row: Size = 0, count: Size = 0
+  whole_blocks = bytes.size / mask_size
+  @earlier.grow_to(whole_blocks + 1, 0)
+  var block: Size = 0, count: Size = 0, quotings = Quotings.all(first)
   loop {
-    invariant row <= whole_rows and count <= @found.size
+    invariant block <= whole_blocks and count <= @found.size
 
-    if count + row_size > @found.size { @found.grow_to(2 * (count + row_size), 0) }
-    if row == whole_rows { break }
-    (row, count) = search(bytes, terminator, row, count, edit @earlier[..whole_rows], edit @found)
+    if count + mask_size > @found.size { @found.grow_to(2 * (count + mask_size), 0) }
+    if block == whole_blocks { break }
+    (block, count) =
+      search(bytes, format, edit quotings, block, count, edit @earlier[..whole_blocks], edit @found)
   }
 
-  @earlier[whole_rows] = u32(count)
-  for offset in whole_rows * row_size..bytes.size {
+  @earlier[whole_blocks] = u32(count)
+  var quoting = quotings.last()
+  for offset in whole_blocks * mask_size..bytes.size {
     @found[count] = u32(offset)
-    count += Int(bytes[offset] == terminator)
+    count += Int(format.is_end(quoting, bytes[offset]))
+    quoting = format.step(quoting, bytes[offset])
   }
 
   @count = count
 }
 
-// Searches on from `first_row` until the end, or until `found` may be too short. It returns the
-// next row, and the count so far.
+// Searches on from `first_block` until the end, or until `found` may be too short. It returns the
+// next block, and the count so far.
 simd fn search(
   bytes: [u8],
-  terminator: u8,
-  first_row: Size,
+  format: Format,
+  edit quotings: Quotings,
+  first_block: Size,
   first_count: Size,
   edit earlier: [u32],
   edit found: [u32],
 ) -> (Size, Size) {
-  require earlier.size <= max_buffer_size / row_size, earlier.size * row_size <= bytes.size
+  require earlier.size <= max_buffer_size / mask_size, earlier.size * mask_size <= bytes.size
   require found.size <= u32.max_value()
-  proved require first_row <= earlier.size and first_count <= found.size
-  proved require lists_terminators(found[..first_count], bytes, terminator, first_row * row_size)
+  proved require first_block <= earlier.size and first_count <= found.size
   claim result.0 <= earlier.size and result.1 <= found.size
-  claim lists_terminators(found[..result.1], bytes, terminator, result.0 * row_size)
+  claim every first: Quoting {
+    if (old quotings).last() == format.quoting_at(first, bytes, first_block * mask_size)
+        and lists_terminators(
+          (old found)[..first_count],
+          bytes,
+          format,
+          first,
+          first_block * mask_size,
+        ) {
+      quotings.last() == format.quoting_at(first, bytes, result.0 * mask_size)
+        and lists_terminators(found[..result.1], bytes, format, first, result.0 * mask_size)
+    }
+  }
 
   var count = first_count
-  max_count = found.size - row_size
-  for row in first_row..earlier.size {
-    if count > max_count { return (row, count) }
-    at = row * row_size
-    mask = masks.bitmask_x64(k => bytes[at + k] == terminator)
-    earlier[row] = u32(count)
+  max_count = found.size - mask_size
+  for block in first_block..earlier.size {
+    if count > max_count { return (block, count) }
+    at = block * mask_size
+    mask = format.next_ends(edit quotings, bytes, at)
+    earlier[block] = u32(count)
     count += store_set_bits(mask, at, edit found, count)
   }
 
@@ -104,7 +129,7 @@ inline fn store_set_bits(bits: u64, at: Size, edit found: [u32], start: Size) ->
   count = mask.count_ones()
   proof one_bit_fewer(mask)
 
-  // Whether a row has one terminator or none can't be predicted, so one is always stored.
+  // Whether a block has one terminator or none can't be predicted, so one is always stored.
   found[start] = u32(at + masks.first_set_bit(mask))
   if count > 1 {
     for index in start + 1..start + count {
@@ -149,9 +174,9 @@ proof fn one_bit_fewer(mask: u64) {
 pub inline fn Terminators.index_of(self, offset: Size) -> Size? {
   claim if result is some(index) { @offsets().get(index) is some(found) and found == offset }
 
-  first = Int(@earlier[offset / row_size])
+  first = Int(@earlier[offset / mask_size])
   if first < @count and @found[first] == offset { return first }
-  in_row = @offsets()[first..].first_items(row_size)
-  index = in_row.partition_point(other => other < offset)
-  if in_row.get(index) is some(other) and other == offset { first + index } else { none }
+  in_block = @offsets()[first..].first_items(mask_size)
+  index = in_block.partition_point(other => other < offset)
+  if in_block.get(index) is some(other) and other == offset { first + index } else { none }
 }
