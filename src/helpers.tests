@@ -135,3 +135,14 @@ fn plain_closing_quote(contents: [u8], opening: Int) -> Int? {
 pub fn closed(contents: [u8]) -> List<u8> {
   concat([contents, if plain_csv(contents).unclosed_line is none { "" } else { "\"" }])
 }
+
+pub fn plain_keep_first_rows(contents: [u8], delimiter: u8 = ',') -> List<u8> {
+  var seen = Set<List<u8>>(), output = List<u8>()
+  for row in plain_csv(contents, delimiter).rows {
+    record = row.strip_suffix("\n") else row[..]
+    if not seen.has(record) { output.extend(row) }
+    seen.add(record)
+  }
+
+  output
+}

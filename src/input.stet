@@ -115,11 +115,11 @@ pub fn Window.padded(self) -> [u8] { @buffer }
 
 // Passes the record at `start` to `visit` in pieces, without its terminator.
 pub fn Window.each_piece(edit self, input: Input, start: Size, visit: fn([u8])) {
-  var done: Size = 0
+  var done: Size = 0, quoting = Quoting.may_open
   loop {
     @reach(input, start + done, input.read_size_after(done))
     bytes = @bytes_from(start + done)
-    end = bytes.find_or_end(input.terminator())
+    end = input.format.find_end(edit quoting, bytes) else bytes.size
     visit(bytes[..end])
     if end < bytes.size { return }
     done += end
@@ -136,7 +136,7 @@ pub fn Window.record_size(edit self, input: Input, start: Size) -> Size {
     }
   }
 
-  var done: Size = 0
+  var done: Size = 0, quoting = Quoting.may_open
   loop {
     invariant every contents: List<u8> {
       if input.holds(contents) and (old self).shows(input, contents) {
@@ -147,7 +147,7 @@ pub fn Window.record_size(edit self, input: Input, start: Size) -> Size {
 
     @reach(input, start + done, input.read_size_after(done))
     bytes = @bytes_from(start + done)
-    if bytes.find(input.terminator()) is some(end) { return done + end + 1 }
+    if input.format.find_end(edit quoting, bytes) is some(end) { return done + end + 1 }
     done += bytes.size
   }
 }
@@ -170,8 +170,9 @@ pub fn Window.load_record(edit self, input: Input, position: Size) {
   }
 
   if position == 0 { return }
+  quoting = @read_quoting(input, position - 1)
   @reach(input, position - 1, input.read_size_after(0))
-  if @bytes_from(position - 1)[0] != input.terminator() { fail input.changed_error() }
+  if not input.format.is_end(quoting, @bytes_from(position - 1)[0]) { fail input.changed_error() }
 }
 
 // Compares single records, however long they are.
@@ -229,7 +230,7 @@ fn Input.size_if_identical(
     }
   }
 
-  var done: Size = 0
+  var done: Size = 0, quoting = Quoting.may_open
   loop {
     invariant every contents: List<u8> {
       if @holds(contents)
@@ -245,7 +246,7 @@ fn Input.size_if_identical(
     later_window.reach(self, later + done, @read_size_after(done))
     expected = earlier_window.bytes_from(earlier + done)
     actual = later_window.bytes_from(later + done).first_items(expected.size)
-    if actual.find(@terminator()) is some(end) {
+    if @format.find_end(edit quoting, actual) is some(end) {
       return if actual[..end + 1] == expected[..end + 1] { done + end + 1 } else { none }
     }
 

@@ -3,9 +3,10 @@ import random
 import system { FakeDisk }
 import ./fingerprints { FingerprintBits }
 import ./helpers {
-  Letter, input_of, plain_keep_first, roomy_outbox, run_of, sent_bytes, spell, suspect_of,
+  CsvLetter, Letter, closed, input_of, plain_csv, plain_keep_first, plain_keep_first_rows,
+  roomy_outbox, rows_of, run_of, sent_bytes, spell, spell_csv, suspect_of,
 }
-import ./input { ChunkSize }
+import ./input { CheckpointBits, ChunkSize }
 import ./output { Outbox }
 import ./runs { Entry }
 
@@ -61,9 +62,8 @@ test "it matches the plain version, however weak the fingerprints" (
   expect_first_copies(spell(letters), tiny_plan(each(0, 2, 48)), 5, seed)
 }
 
-test "it matches the plain version on shuffled repeats, under any plan" (seed: u32) {
-  var rng = random.new(seed)
-  plan = Plan {
+fn random_plan(edit rng: random.Rng) -> Plan {
+  Plan {
     fingerprint_bits: [3, 6, 48][rng.below(3)],
     partition_bits: rng.below(4),
     segment_count: 1 + rng.below(6),
@@ -77,7 +77,11 @@ test "it matches the plain version on shuffled repeats, under any plan" (seed: u
     output_block_size: 1 + rng.below(2000),
     sync_every: 0,
   }
+}
 
+test "it matches the plain version on shuffled repeats, under any plan" (seed: u32) {
+  var rng = random.new(seed)
+  plan = random_plan(edit rng)
   records = List.filled_by(30, i => "x".repeat(rng.below(2 << (i % 10))) + "{i % 3}")
   contents = List.filled_by(80, _ => records[rng.below(30)][..]).join("\n")
   expect_first_copies(contents, plan, 8 + rng.below(700), seed)
@@ -98,8 +102,7 @@ test "every order of five records that all collide loses just its repeats" {
 }
 
 // Returns what the last passes make of these suspects, or none if they refuse them.
-fn copy_with(contents: [u8], made_up: [Entry], layout: Layout) -> List<u8>? {
-  input = input_of(contents, 5)
+fn copy_with(input: Input, made_up: [Entry], layout: Layout) -> List<u8>? {
   with Blocks = BlockPool(), Spares = SparePool {} {
     spill = Spill.create(".", 4096)
     plan = Plan { ..tiny_plan(0), layout }
@@ -125,7 +128,7 @@ test "a suspect with wrong positions is refused or kept, and only a true one is 
 
   // The records run past their pieces or don't, and are checked alone or in a batch.
   layout = Layout { piece_bits: each(0, 2, 4), region_bits: 0, batch_memory: each(0, 1000) }
-  copied = copy_with(contents, [suspect_of(position, original)], layout)
+  copied = copy_with(input_of(contents, 5), [suspect_of(position, original)], layout)
   match (position, original) {
     (5, 0) => expect copied == "ab\nb\nb".bytes
     (8, 3) => expect copied == "ab\nb\nab\n".bytes
@@ -164,4 +167,56 @@ test "when the disk fails, so does the run, or else its output is right" {
     _ = keep_first(input, ".", tiny_plan(2), 0) catch _ { return }
     expect sent_bytes() == "a\nb\nc\nd\ne\nf\n".bytes
   })
+}
+
+fn expect_first_rows(
+  contents: [u8],
+  plan: Plan,
+  chunk_size: ChunkSize,
+  bits: CheckpointBits,
+  seed: u64,
+) {
+  summary = keep_first_of(rows_of(contents, chunk_size, bits), contents, plan, seed)
+  output = sent_bytes()
+  expect output == plain_keep_first_rows(contents)
+  expect summary.records == plain_csv(contents).rows.size
+  expect summary.records - summary.dropped == plain_csv(output).rows.size
+
+  // A second run removes nothing.
+  _ = keep_first(rows_of(output, chunk_size, bits), ".", plan, seed +% 99)
+  expect sent_bytes() == output
+}
+
+test "rows match the plain version, however weak the fingerprints" (
+  letters: List<CsvLetter>,
+  seed: u64,
+) {
+  expect_first_rows(closed(spell_csv(letters + letters)), tiny_plan(each(0, 2, 48)), 5, 2, seed)
+}
+
+test "shuffled rows that are also quoted in notes match the plain version, under any plan" (
+  seed: u32,
+) {
+  var rng = random.new(seed)
+  plan = random_plan(edit rng)
+  lines = ["", "a", "a,b", "5\"\" disk", "x".repeat(40)[..]]
+  notes = List.filled_by(20, i => List.filled_by(i, _ => lines[rng.below(5)]).join("\n"))
+  rows = notes.flat_map(note => [note, "1,\"{note}\"", "\"{note}\"a\"b"])
+  contents = List.filled_by(40, _ => rows[rng.below(rows.size)][..]).join("\n")
+  expect_first_rows(contents, plan, 8 + rng.below(700), 3 + rng.below(7), seed)
+}
+
+test "a line in a quoted field passes for neither a suspect nor an original" {
+  set_time_limit(120s)
+  contents = "\"\nb\n\"\nb\nb\n\"\nb\n\""
+  position = each(2, 4, 6, 8, 10, 12, 14)
+  original = each(0..position)
+  layout = Layout { piece_bits: each(0, 2, 4), region_bits: 0, batch_memory: each(0, 1000) }
+  copied = copy_with(rows_of(contents, 5, each(0, 3)), [suspect_of(position, original)], layout)
+  match (position, original) {
+    (8, 6) => expect copied == "\"\nb\n\"\nb\n\"\nb\n\"".bytes
+    (10, 0) => expect copied == "\"\nb\n\"\nb\nb\n".bytes
+    (6 | 8 | 10, 0 | 6 | 8) => expect copied == contents.bytes
+    else => expect copied is none
+  }
 }

@@ -6,9 +6,10 @@ import masks
 import ./batches { Layout }
 import ./extents { are_whole, covers }
 import ./groups { Groups }
-import ./input { Comparer, Input, Window, each_record_repeats }
+import ./input { Checkpoint, Comparer, Input, Window, each_record_repeats }
 import ./pieces { Piece, PieceBits, Stretch }
 import ./runs { Entry }
+import ./terminators { Terminators }
 
 // Originals that start in one region of the file can share a read. A region has 2 to the power of
 // this many bytes.
@@ -415,17 +416,57 @@ fn compare(
   }
 
   if high - low <= total + cheap_gap * stretches.size {
-    start = max(low - 1, 0)
-    originals.load(input, start, high - start)
-    find_mismatches(input, held, stretches, start, originals.bytes_from(start), edit mismatches)
+    compare_in_one_read(input, held, stretches, low, high, edit originals, edit mismatches)
     return
   }
 
   for index, Stretch { original, size, .. } in stretches {
-    start = max(original - 1, 0)
-    originals.load(input, start, original + size - start)
-    bytes = originals.bytes_from(start)
-    find_mismatches(input, held, stretches[index..index + 1], start, bytes, edit mismatches)
+    alone = stretches[index..index + 1]
+    compare_in_one_read(
+      input,
+      held,
+      alone,
+      original,
+      original + size,
+      edit originals,
+      edit mismatches,
+    )
+  }
+}
+
+// The originals are all between `low` and `high`.
+fn compare_in_one_read(
+  input: Input,
+  held: HeldBytes,
+  stretches: [Stretch],
+  low: Size,
+  high: Size,
+  edit originals: Window,
+  edit mismatches: List<Mismatch>,
+) {
+  claim (old mismatches).is_prefix_of(mismatches)
+  claim every contents: List<u8> {
+    if succeeds and input.holds(contents) and held.shows(input, contents) {
+      are_compared(input, contents, held.start, stretches, mismatches)
+    }
+  }
+
+  from = input.checkpoint_for(max(low - 1, 0))
+  originals.load(input, from.position, high - from.position)
+  bytes = originals.bytes_from(from.position)
+  if input.format is :csv(_) { check_row_starts(input, stretches, from, bytes) }
+  find_mismatches(input, held, stretches, from.position, bytes, edit mismatches)
+}
+
+// Originals come back from the temporary file, and a line in a quoted field could pass for one.
+// `bytes` are the file's, from the checkpoint on.
+fn check_row_starts(input: Input, stretches: [Stretch], from: Checkpoint, bytes: [u8]) {
+  var ends = Terminators()
+  ends.find(bytes, input.format, from.quoting)
+  for stretch in stretches {
+    if stretch.original > 0 and ends.index_of(stretch.original - 1 - from.position) is none {
+      fail input.changed_error()
+    }
   }
 }
 
