@@ -4,10 +4,11 @@ import cores
 import io
 import settings
 import sockets
-import ./input { Input }
+import ./formats { Delimiter }
+import ./input { Input, UnclosedQuote }
 import ./output { Destination, Outbox }
 import ./passes { Summary }
-import ./plan { Budget, Plan, chunk_size, memory_per_core }
+import ./plan { Budget, Plan, checkpoint_bits, chunk_size, memory_per_core }
 
 // All of the output comes from the function whose claims say what it is.
 claim never uses output.send except [passes.keep_first]
@@ -15,20 +16,27 @@ claim never uses output.send except [passes.keep_first]
 // What a shell reports of a program that SIGPIPE has ended.
 const closed_pipe_code: u8 = 141
 
-// Prints each record of FILE once, where it first appears. A record is a line.
+// Prints each record of FILE once, where it first appears. A record is a line, unless you say
+// otherwise.
 data Options {
-  file: cli.File,  // a regular file, since it's read more than once
-  out: cli.File?,  // save the result there, all or nothing. It may be FILE itself
+  file: cli.File,         // a regular file, since it's read more than once
+  out: cli.File?,         // save the result there, all or nothing. It may be FILE itself
   zero_terminated: Bool,  // records end with NUL, and not with a newline
+  csv: Bool,              // records are CSV rows, whose quoted fields may have line breaks
+  // what separates CSV fields, in place of a comma: a character, or tab
+  delimiter: DelimiterOption?,
   memory: Memory = Memory { bytes: 256 << 20 },  // about how much memory to use
-  temp_dir: cli.File?,  // where to spill, in place of $TMPDIR or /tmp
-  stats: Bool,  // print counts to standard error
+  temp_dir: cli.File?,                           // where to spill, in place of $TMPDIR or /tmp
+  stats: Bool,                                   // print counts to standard error
 }
+  where not (csv and zero_terminated), "--csv can't be used with -z",
+    csv or delimiter is none, "--delimiter needs --csv"
 
 Options is cli.Cli {
   file as "FILE",
   out as "-o --out OUT",
   zero_terminated as "-z --zero-terminated",
+  delimiter as "-d --delimiter CHAR",
   memory as "-m --memory SIZE",
   temp_dir as "-T --temp-dir DIR"
 }
@@ -46,6 +54,24 @@ Memory is FromText {
 
   fn read(text: Str) -> Memory? {
     Memory { bytes: try Budget.of(try settings.SizeBase.binary.parse_size(text)) }
+  }
+}
+
+data DelimiterOption { byte: Delimiter }
+
+DelimiterOption is Shown {
+  fn text(self) -> Text {
+    if @byte == '\t' { "tab" } else { "{Char(@byte)}" }
+  }
+}
+
+DelimiterOption is FromText {
+  misfit = "must be tab, or one ASCII character other than a quote, a CR or a newline"
+
+  fn read(text: Str) -> DelimiterOption? {
+    if text == "tab" { return DelimiterOption { byte: '\t' } }
+    [byte] = text.bytes else return none
+    DelimiterOption { byte: try Delimiter.of(byte) }
   }
 }
 
@@ -78,8 +104,15 @@ fn choose_destination(out: Path?, old_output: io.Stat?, source: io.Stat) -> Dest
 
 fn run(options: Options) -> Summary {
   cores.at_most(options.memory.bytes / memory_per_core)
-  (input, destination) = open(options)
-  plan = Plan.within_memory(options.memory.bytes, cores.count(), input.size)
+  (file, destination) = open(options)
+  plan = Plan.within_memory(options.memory.bytes, cores.count(), file.size)
+  input = if options.csv {
+    bits = checkpoint_bits(options.memory.bytes, file.size)
+    file.into_rows(options.delimiter?.byte else ',', bits, plan.segment_count)
+  } else {
+    file
+  }
+
   temp_folder = options.temp_dir?.path() else io.temp_folder()
 
   // With a known seed, a file could be crafted to crowd one part of a hash table.
@@ -105,6 +138,7 @@ fn run_and_report(options: Options) -> u8 {
     return match failure {
       PrintsIntoInput(_) =>
         io.report(1, "keepfirst: standard output is the input. To replace the input, use --out")
+      UnclosedQuote(e) => io.report(1, "keepfirst: unclosed quote on line {e.line}")
 
       // Neither Ctrl-C nor `| head` needs a message.
       io.Error(e) if e.reason is :canceled => 1

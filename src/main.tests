@@ -69,7 +69,7 @@ test "a failure says what's wrong, and leaves the output alone" with scenarios {
 
 test "whatever fails, the output is the old file or the whole result" with scenarios {
   set_time_limit(120s)
-  with_tool(() => check_all_or_nothing(each("in -o out", "in -o in")))
+  with_tool(() => check_all_or_nothing(each("in -o out", "in -o in", "--csv in -o in")))
 }
 
 test "two runs at once act as if one ran after the other" with scenarios {
@@ -174,4 +174,76 @@ test "a reader that goes away ends the tool with 141" with scenarios {
     process.close_output()
     expect process.wait_for_exit(1m) == 141
   })
+}
+
+test "with --csv, a record is a row" with scenarios {
+  with_tool(() => {
+    expect_output(
+      "--csv in",
+      "1,\"say \"\"hi\"\"\n2,x\nbye\"\n2,x\n3,\"\"\n2,x\n4,\"\n2,x\n\"\n1,\"say \"\"hi\"\"\n2,x\nbye\"",
+      "1,\"say \"\"hi\"\"\n2,x\nbye\"\n2,x\n3,\"\"\n4,\"\n2,x\n\"\n",
+    )
+    expect_output(
+      "--csv in",
+      "1,5\" disk\nx\nx\n2,\"a\"b\"c\nx\n3, \"d\nx\n4,\"C:\\\"\nx\n1,5\" disk\n",
+      "1,5\" disk\nx\n2,\"a\"b\"c\n3, \"d\n4,\"C:\\\"\n",
+    )
+    expect_output(
+      "--csv in",
+      "a\r\n\"a\"\r\na\n\"b\r\nc\"\r\n\"b\nc\"\r\n\"b\r\nc\"\r\n\n\n\"d\nc\"",
+      "a\r\n\"a\"\r\na\n\"b\r\nc\"\r\n\"b\nc\"\r\n\n\"d\nc\"",
+    )
+    expect_output(
+      "--csv --delimiter tab in",
+      "1\t\"a\nend\"\n2\tb,\"c\n3\t\"d\nend\"\n2\tb,\"c\n1\t\"a\nend\"\n",
+      "1\t\"a\nend\"\n2\tb,\"c\n3\t\"d\nend\"\n",
+    )
+    expect_output("--csv in", "", "")
+    expect_output("--csv in", "\u{feff}\"a\nb\nb\n", "\u{feff}\"a\nb\n")
+    expect_output("in", "\"a\nb\nb\n", "\"a\nb\n")
+  })
+}
+
+test "rows can replace the input, and are what's counted" with scenarios {
+  with_tool(() => {
+    write_file(
+      "in",
+      "id,note\n1,\"a\n\nthanks\"\n2,\"b\n\nthanks\"\nid,note\n2,\"b\n\nthanks\"\n3,c\n",
+    )
+    stdout = "id,note\n1,\"a\n\nthanks\"\n2,\"b\n\nthanks\"\n3,c\n"
+    stderr = "records: 6\ndropped: 2\ncollisions: 0\ntemporary bytes: 0\n"
+    expect run_command("--csv --stats in") == CommandResult { stdout, stderr }
+    expect run_command("--csv --stats in -o in") == CommandResult { stderr }
+    expect read_file("in") == stdout
+  })
+}
+
+test "an unclosed quote is refused, and nothing is written" with scenarios {
+  with_tool(() => {
+    contents = "1;\"a\nb\"\n2;\"c\nd\";\"e\nf\"\"\n3;g\n"
+    write_file("in", contents)
+    for out in ["", "-o out", "-o new", "-o in"] {
+      expect run_command("--csv -d ';' in {out}") == failure("unclosed quote on line 4")
+    }
+
+    expect read_file("in") == contents and read_file("out") == "old" and read_file("new") is none
+  })
+}
+
+test "a wrong delimiter, or options that don't go together, are a wrong command line"
+    with scenarios {
+  with_tool(() => {
+    for value in ["", ",,", "TAB", `\t`, "é", "\"", "\r", "\n"] {
+      expect_wrong_line("--csv in -d '{value}'", "one ASCII character")
+    }
+
+    expect_wrong_line("--csv -z in", "--csv can't be used with -z")
+    expect_wrong_line("--delimiter ';' in", "--delimiter needs --csv")
+    expect_wrong_line("-d , in", "--delimiter needs --csv")
+  })
+}
+
+fn expect_wrong_line(arguments: Str, message: Str) {
+  result = run_command(arguments)
+  expect result.exit_code == 2 and result.stdout == "" and result.stderr.contains(message)
 }

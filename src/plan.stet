@@ -1,7 +1,7 @@
 // The sizes that the passes work in. No plan changes the output.
 import ./batches { Layout }
 import ./fingerprints { FingerprintBits }
-import ./input { ChunkSize }
+import ./input { CheckpointBits, ChunkSize }
 import ./originals { SlotCount }
 import ./runs { word_value_bits }
 import ./suspects { PartitionBits }
@@ -64,4 +64,20 @@ pub fn Plan.within_memory(budget: Budget, core_count: Size, input_size: Size) ->
     output_block_size: if budget < 128 << 20 { 128 << 10 } else { 256 << 10 },
     sync_every: 16 << 20,
   }
+}
+
+// A checkpoint takes this much until all have been found, and then one byte.
+const memory_per_checkpoint = 4
+
+// Any read of a CSV file starts at a checkpoint, so they're as close as the budget allows, down to
+// 2 KB.
+pub fn checkpoint_bits(budget: Budget, input_size: Size) -> CheckpointBits {
+  claim never panics
+  claim (input_size >> result) * memory_per_checkpoint <= budget / 8
+
+  for bits in 11..56 {
+    if input_size >> bits <= budget / 8 / memory_per_checkpoint { return bits }
+  }
+
+  56
 }
