@@ -1,4 +1,4 @@
-// Follows CSV's quotes through 64 bytes at once, with no branch. In each mask, bit k is for byte k.
+// Follows CSV's quotes through 64 bytes at once. In each mask, bit k is for byte k.
 
 pub const mask_size = 64
 
@@ -26,6 +26,11 @@ pub inline fn Quotings.last(self) -> Quoting {
 // A quote in ordinary text can turn that around from the next field on. So this finds the ordinary
 // text both ways, and then works out which way holds in each field.
 pub inline fn Quotings.next(self, quotes: u64, separators: u64) -> Quotings {
+  if quotes == 0 {
+    quoted = fill(@quoted >> 63 == 1)
+    return Quotings { unquoted: ~(quoted | separators), quoted }
+  }
+
   odd = running_parity(quotes) ^ fill(@quoted >> 63 == 1)
   others = ~(quotes | separators)
   was_unquoted = @unquoted >> 63
