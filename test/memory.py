@@ -18,13 +18,13 @@ def checksum(chunks):
 
 
 # The budgets are in megabytes. They're only targets, so a run may go a quarter over.
-def check(name, chunks, survivors, budgets):
+def check(name, chunks, survivors, budgets, options=()):
     with open("in", "wb") as file:
         file.writelines(chunks)
     expected = checksum(survivors)
     for budget in budgets:
         command = [os.environ["PROGRAM"], "in", "-o", "out", "-m", f"{budget}M", "-T", "."]
-        _, status, usage = os.wait4(subprocess.Popen(command).pid, 0)
+        _, status, usage = os.wait4(subprocess.Popen([*command, *options]).pid, 0)
         assert status == 0, f"{name}: failed with -m {budget}M"
         with open("out", "rb") as file:
             actual = checksum(iter(lambda: file.read(MEGABYTE), b""))
@@ -49,6 +49,13 @@ def huge_records(endings):
         yield ending
 
 
+def huge_rows(endings):
+    for ending in endings:
+        yield b'1,"'
+        yield from [b'2,a""bc\n' * (MEGABYTE // 8)] * 80
+        yield ending + b'"\n'
+
+
 check("exports in order", exports(500_000, 199, [1, 1]), rows(500_000, 199), [16, 64])
 
 # Each export is more than a batch may hold.
@@ -61,3 +68,8 @@ check("huge records", huge_records([b"a\n", b"b\n", b"a"]), huge_records([b"a\n"
 # they're all in one partition.
 check("short records", rows(8 * 10**6, 7), rows(8 * 10**6, 7), [16])
 check("empty records", [b"\n" * MEGABYTE] * 20, [b"\n"], [16, 64])
+
+# Each row has a quoted field of ten million lines.
+check("huge rows", huge_rows([b"a", b"b", b"a"]), huge_rows([b"a", b"b"]), [16], ["--csv"])
+check("shuffled rows", exports(10**6, 199, [1, 618_033]), rows(10**6, 199), [16, 64], ["--csv"])
+check("empty rows", [b"\n" * MEGABYTE] * 20, [b"\n"], [16, 64], ["--csv"])
