@@ -3,7 +3,9 @@ part proofs/fingerprints
 
 import cores
 import ./hashing { HashKey, HashState, hash_block, initial_state }
-import ./input { Input, Window, repeats_are_equal_records }
+import ./input {
+  Input, Window, read_has_same_ends, records_start_afresh, repeats_are_equal_records, stays_closed,
+}
 import ./originals { is_repeated }
 import ./quoting { Quoting }
 import ./runs { Entry, is_rising }
@@ -105,8 +107,9 @@ fn scan_segment(
   var ends = Terminators()
   var entries = List<Entry>()
   var partitions = Partitions(bits)
-  position = first_record(input, edit window, start, end) else return partitions
+  position = first_record(input, start, end) else return partitions
   proof entries_are_the_records(scheme, input, start, min(position, end))
+  proof records_start_afresh(input, position)
   key = HashKey(scheme.seed)
   var record = OpenRecord {
     position,
@@ -162,7 +165,7 @@ fn scan_segment(
 }
 
 // Returns where the first record starts in a segment, or none if it's all inside an earlier one.
-fn first_record(input: Input, edit window: Window, start: Size, end: Size) -> Size? {
+fn first_record(input: Input, start: Size, end: Size) -> Size? {
   claim if succeeds and result is some(first) { start <= first }
   claim every contents: List<u8> {
     if succeeds and input.holds(contents) {
@@ -172,15 +175,19 @@ fn first_record(input: Input, edit window: Window, start: Size, end: Size) -> Si
   }
 
   if start == 0 { return 0 }
-  var position = start - 1
+  var window = Window(), position = start - 1
   var quoting = window.read_quoting(input, position)
   while position < end {
     invariant every contents: List<u8> {
-      if input.holds(contents) { has_no_boundary(input, contents, start, position + 1) }
+      if input.holds(contents) {
+        has_no_boundary(input, contents, start, position + 1)
+          and quoting == input.quoting_at(contents, position)
+      }
     }
 
     window.load(input, position, input.read_size_after(position + 1 - start))
     bytes = window.bytes_from(position)
+    proof read_has_same_ends(input, position, quoting, bytes)
     if input.format.find_end(edit quoting, bytes) is some(offset) { return position + offset + 1 }
     position += bytes.size
   }
@@ -217,6 +224,7 @@ simd fn hash_records(
   }
 
   start = record.hashed_to
+  proof read_has_same_ends(input, start, record.quoting, bytes[..size])
   var position = record.position, state = record.state, quoting = record.quoting, at: Size = 0
   for done, end in ends {
     spec open = OpenRecord { position, hashed_to: start + at, state, quoting }
@@ -232,6 +240,15 @@ simd fn hash_records(
     }
 
     next: Size = start + end + 1
+    prove every contents: List<u8> {
+      if (old record).is_from(key, input, contents)
+          and input.has_bytes_at(contents, start, bytes[..size]) {
+        is_in_one_record(input, contents, start + at, bytes[at..end])
+          and input.is_boundary(contents, next)
+      }
+    }
+
+    proof records_start_afresh(input, next)
     proof record_ends(scheme, input, open, bytes[at..end], next)
     proof entries_join(scheme, input, record.position, position, next)
     hash = key.finish(state, bytes[at..], end - at)
@@ -241,6 +258,14 @@ simd fn hash_records(
   }
 
   hashed_to = start + size - (size - at) % hash_block
+  prove every contents: List<u8> {
+    if (old record).is_from(key, input, contents)
+        and input.has_bytes_at(contents, start, bytes[..size]) {
+      is_in_one_record(input, contents, start + at, bytes[at..size])
+    }
+  }
+
+  proof read_has_same_ends(input, start + at, quoting, bytes[at..hashed_to - start])
   proof record_goes_on(input, start + at, bytes[at..size])
   proof record_goes_on(input, start + at, bytes[at..hashed_to - start])
   record = OpenRecord {

@@ -2,9 +2,9 @@
 part records, rows
 
 import io
-import ./formats { Delimiter, Format }
+import ./formats { Delimiter, Format, part_has_same_quoting }
 import ./quoting { Quoting }
-import ./segments { Segment, cut }
+import ./segments { Segment, cut, reach }
 
 // The least that's worth asking the system for. A smaller read costs about as much.
 const small_read = 2048
@@ -131,8 +131,12 @@ pub fn Window.record_size(edit self, input: Input, start: Size) -> Size {
   claim every contents: List<u8> {
     if succeeds and input.holds(contents) and (old self).shows(input, contents) {
       @shows(input, contents)
-        and input.is_boundary(contents, start + result)
-        and every inside in start + 1..start + result { not input.is_boundary(contents, inside) }
+        and if input.quoting_at(contents, start) == :may_open {
+          input.is_boundary(contents, start + result)
+            and every inside in start + 1..start + result {
+              not input.is_boundary(contents, inside)
+            }
+        }
     }
   }
 
@@ -141,12 +145,18 @@ pub fn Window.record_size(edit self, input: Input, start: Size) -> Size {
     invariant every contents: List<u8> {
       if input.holds(contents) and (old self).shows(input, contents) {
         @shows(input, contents)
-          and every inside in start + 1..=start + done { not input.is_boundary(contents, inside) }
+          and if input.quoting_at(contents, start) == :may_open {
+            quoting == input.quoting_at(contents, start + done)
+              and every inside in start + 1..=start + done {
+                not input.is_boundary(contents, inside)
+              }
+          }
       }
     }
 
     @reach(input, start + done, input.read_size_after(done))
     bytes = @bytes_from(start + done)
+    proof read_has_same_ends(input, start + done, quoting, bytes)
     if input.format.find_end(edit quoting, bytes) is some(end) { return done + end + 1 }
     done += bytes.size
   }
@@ -205,6 +215,8 @@ pub fn Comparer.size_if_repeat(edit self, input: Input, suspect: Suspect) -> Siz
 
   @earlier.load_record(input, suspect.original)
   @later.load_record(input, suspect.position)
+  proof records_start_afresh(input, suspect.original)
+  proof records_start_afresh(input, suspect.position)
   input.size_if_identical(suspect.original, edit @earlier, suspect.position, edit @later)
 }
 
@@ -221,6 +233,8 @@ fn Input.size_if_identical(
   claim every contents: List<u8> {
     if succeeds
         and @holds(contents)
+        and @quoting_at(contents, earlier) == :may_open
+        and @quoting_at(contents, later) == :may_open
         and (old earlier_window).shows(self, contents)
         and (old later_window).shows(self, contents) {
       earlier_window.shows(self, contents) and later_window.shows(self, contents) and match result {
@@ -234,11 +248,15 @@ fn Input.size_if_identical(
   loop {
     invariant every contents: List<u8> {
       if @holds(contents)
+          and @quoting_at(contents, earlier) == :may_open
+          and @quoting_at(contents, later) == :may_open
           and (old earlier_window).shows(self, contents)
           and (old later_window).shows(self, contents) {
         earlier_window.shows(self, contents)
           and later_window.shows(self, contents)
           and @agree_for(contents, earlier, later, done)
+          and quoting == @quoting_at(contents, earlier + done)
+          and quoting == @quoting_at(contents, later + done)
       }
     }
 
@@ -246,11 +264,16 @@ fn Input.size_if_identical(
     later_window.reach(self, later + done, @read_size_after(done))
     expected = earlier_window.bytes_from(earlier + done)
     actual = later_window.bytes_from(later + done).first_items(expected.size)
+    spec first = quoting
+    proof read_has_same_ends(self, later + done, first, actual)
     if @format.find_end(edit quoting, actual) is some(end) {
+      proof read_has_same_ends(self, later + done, first, actual[..end + 1])
+      proof read_has_same_ends(self, earlier + done, first, actual[..end + 1])
       return if actual[..end + 1] == expected[..end + 1] { done + end + 1 } else { none }
     }
 
     if actual != expected[..actual.size] { return none }
+    proof read_has_same_ends(self, earlier + done, first, actual)
     done += actual.size
   }
 }

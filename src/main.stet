@@ -82,6 +82,8 @@ fn are_same_file(first: io.Stat?, second: io.Stat?) -> Bool {
 }
 
 fn open(options: Options) -> (Input, Destination) {
+  claim if succeeds { result.0.format is :lines(_) }
+
   // OUT is looked at first, or a file that then took the input's name would pass for another one.
   old_output = if options.out is some(out) { io.stat(out.path()) } else { none }
   terminator: u8 = if options.zero_terminated { 0 } else { '\n' }
@@ -103,6 +105,13 @@ fn choose_destination(out: Path?, old_output: io.Stat?, source: io.Stat) -> Dest
 }
 
 fn run(options: Options) -> Summary {
+  // The passes' claims are for an input whose checkpoints are right, and whose quotes are closed.
+  claim before passes.keep_first(input, _, _, _) {
+    every contents: List<u8> {
+      if input.reads_as(contents) { input.holds(contents) }
+    }
+  }
+
   cores.at_most(options.memory.bytes / memory_per_core)
   (file, destination) = open(options)
   plan = Plan.within_memory(options.memory.bytes, cores.count(), file.size)

@@ -1,5 +1,5 @@
 // Cuts the input into pieces, and works out which stretches of each should repeat earlier bytes.
-import ./input { Input, Suspect, Window }
+import ./input { Input, Suspect, Window, read_has_same_ends }
 import ./runs { Entry, Reader, Run }
 import ./spill { Spill, blocks_read_back }
 import ./terminators { Terminators }
@@ -147,6 +147,7 @@ pub fn Piece.read(input: Input, span: Span, take window: Window, edit space: Wor
 
   var edge = Window()
   quoting = edge.read_quoting(input, start)
+  proof read_has_same_ends(input, start, quoting, piece.window.bytes_from(start))
   space.terminators.find(piece.window.bytes_from(start), input.format, quoting)
   if not place_suspects(span, space.terminators, edit space.distances) {
     fail input.changed_error()

@@ -9,7 +9,12 @@ pub type Quoting =
   | quoted
 
 // The quoting after each byte.
-pub data Quotings { unquoted: u64, quoted: u64 }
+pub type Quotings { unquoted: u64, pub readonly quoted: u64 }
+  claim @unquoted & @quoted == 0
+
+pub spec fn Quotings.at(self, k: Int) -> Quoting {
+  if has_bit(@quoted, k) { :quoted } else if has_bit(@unquoted, k) { :unquoted } else { :may_open }
+}
 
 // As if every byte had left this quoting.
 pub inline fn Quotings.all(quoting: Quoting) -> Quotings {
@@ -26,6 +31,15 @@ pub inline fn Quotings.last(self) -> Quoting {
 // A quote in ordinary text can turn that around from the next field on. So this finds the ordinary
 // text both ways, and then works out which way holds in each field.
 pub inline fn Quotings.next(self, quotes: u64, separators: u64) -> Quotings {
+  proved require quotes & separators == 0
+  claim every k in 0..mask_size {
+    was_quoted = if k == 0 { has_bit(@quoted, 63) } else { has_bit(result.quoted, k - 1) }
+    was_text = if k == 0 { has_bit(@unquoted, 63) } else { has_bit(result.unquoted, k - 1) }
+    is_special = has_bit(quotes, k) and not was_text
+    has_bit(result.quoted, k) == (was_quoted != is_special)
+      and has_bit(result.unquoted, k) == not (was_quoted or is_special or has_bit(separators, k))
+  } by bits
+
   if quotes == 0 {
     quoted = fill(@quoted >> 63 == 1)
     return Quotings { unquoted: ~(quoted | separators), quoted }

@@ -1,9 +1,19 @@
 // The words in which claims describe the records of a file that holds `contents`. None of it runs.
 part of input
 
-// Whether all that has been read of the file agrees with its holding `contents`.
+// Whether all that has been read of the file agrees with its holding `contents`. For CSV, so must
+// what was worked out from those reads, and `into_rows` proves that it does.
 pub spec fn Input.holds(self, contents: [u8]) -> Bool {
+  @reads_as(contents) and @is_surveyed(contents)
+}
+
+pub spec fn Input.reads_as(self, contents: [u8]) -> Bool {
   contents.size == @size and io.holds(@file.name, contents)
+}
+
+spec fn Input.is_surveyed(self, contents: [u8]) -> Bool {
+  @is_end(contents, contents.size)
+    and (@format is :lines(_) or are_checkpoints(@checkpoints, @format, contents, @checkpoint_bits))
 }
 
 // It's as if there were terminators on both sides of the file.
@@ -15,16 +25,47 @@ pub spec fn Input.has_bytes_at(self, contents: [u8], position: Int, bytes: [u8])
   every i in 0..bytes.size { bytes[i] == @byte_at(contents, position + i) }
 }
 
+pub spec fn Input.quoting_at(self, contents: [u8], position: Int) -> Quoting {
+  @format.quoting_at(:may_open, contents, position)
+}
+
+// Whether this byte is a terminator, and isn't in a quoted field.
+pub spec fn Input.is_end(self, contents: [u8], position: Int) -> Bool {
+  @format.is_end(@quoting_at(contents, position), @byte_at(contents, position))
+}
+
 // Whether a record starts here, or the last one has ended.
 pub spec fn Input.is_boundary(self, contents: [u8], position: Int) -> Bool {
-  @byte_at(contents, position - 1) == @terminator()
+  @is_end(contents, position - 1)
+}
+
+pub proof fn records_start_afresh(input: Input, position: Int) {
+  claim every contents: List<u8> {
+    if input.is_boundary(contents, position) { input.quoting_at(contents, position) == :may_open }
+  }
+}
+
+// A search of some bytes from the file finds the file's own record ends.
+pub proof fn read_has_same_ends(input: Input, start: Size, first: Quoting, bytes: [u8]) {
+  claim every contents: List<u8> {
+    if input.has_bytes_at(contents, start, bytes) and first == input.quoting_at(contents, start) {
+      input.format.quoting_at(first, bytes, bytes.size)
+          == input.quoting_at(contents, start + bytes.size)
+        and every position in start..start + bytes.size {
+          input.is_end(contents, position) == input.format.ends_at(first, bytes, position - start)
+        }
+    }
+  } by {
+    part_has_same_quoting(input.format, contents, start, bytes, bytes.size)
+  }
 }
 
 // Whether the records at `a` and `b` both have at least `count` bytes, and agree in those.
 spec fn Input.agree_for(self, contents: [u8], a: Int, b: Int, count: Int) -> Bool {
   every i in 0..count {
     @byte_at(contents, a + i) == @byte_at(contents, b + i)
-      and @byte_at(contents, b + i) != @terminator()
+      and not @is_end(contents, a + i)
+      and not @is_end(contents, b + i)
   }
 }
 
@@ -32,8 +73,8 @@ spec fn Input.agree_for(self, contents: [u8], a: Int, b: Int, count: Int) -> Boo
 pub spec fn Input.are_identical(self, contents: [u8], a: Int, b: Int, size: Int) -> Bool {
   size > 0
     and @agree_for(contents, a, b, size - 1)
-    and @byte_at(contents, a + size - 1) == @terminator()
-    and @byte_at(contents, b + size - 1) == @terminator()
+    and @is_end(contents, a + size - 1)
+    and @is_end(contents, b + size - 1)
 }
 
 // Whether a whole record before this one is identical to it.
@@ -46,20 +87,33 @@ pub spec fn Input.is_repeat(self, contents: [u8], position: Int) -> Bool {
   }
 }
 
-// The bytes from here to the next terminator.
+// The bytes from here to the end of the record.
 pub spec fn Input.record_from(self, contents: [u8], position: Int) -> [u8] {
   if not (0 <= position <= contents.size) { return [] }
-  rest = contents[position..]
-  rest[..rest.find_or_end(@terminator())]
+  contents[position..@end_from(contents, position)]
 }
 
-// What `is_repeat` means, said another way.
+pub spec fn Input.end_from(self, contents: [u8], position: Int) -> Int {
+  decreases contents.size - position
+  claim if position <= contents.size {
+    position <= result <= contents.size
+      and (result == contents.size or @is_end(contents, result))
+      and every at in position..result { not @is_end(contents, at) }
+  }
+
+  if position >= contents.size or @is_end(contents, position) { return position }
+  @end_from(contents, position + 1)
+}
+
+// What `is_repeat` means, said another way, of a file that has no unclosed quote.
 pub proof fn repeats_are_equal_records(input: Input) {
   claim every contents: List<u8> {
-    every position in 0..contents.size {
-      input.is_repeat(contents, position) == any earlier in 0..position {
-        input.is_boundary(contents, earlier)
-          and input.record_from(contents, earlier) == input.record_from(contents, position)
+    if input.is_end(contents, contents.size) {
+      every position in 0..contents.size {
+        input.is_repeat(contents, position) == any earlier in 0..position {
+          input.is_boundary(contents, earlier)
+            and input.record_from(contents, earlier) == input.record_from(contents, position)
+        }
       }
     }
   }
@@ -91,6 +145,23 @@ pub spec fn Input.repeats_bytes(
   }
 }
 
+// Bytes that start a record have the same record ends wherever they are.
+proof fn same_bytes_have_same_ends(input: Input, contents: [u8], a: Int, b: Int, count: Int) {
+  require a >= 0, b >= 0, input.is_boundary(contents, a), input.is_boundary(contents, b)
+  require every i in 0..count {
+    input.byte_at(contents, a + i) == input.byte_at(contents, b + i)
+  }
+
+  require count >= 0
+  decreases count
+  claim input.quoting_at(contents, a + count) == input.quoting_at(contents, b + count)
+  claim every i in 0..count {
+    input.is_end(contents, a + i) == input.is_end(contents, b + i)
+  }
+
+  if count > 0 { same_bytes_have_same_ends(input, contents, a, b, count - 1) }
+}
+
 // Why one comparison can do for many records: each has its own original, at the same distance.
 pub proof fn each_record_repeats(
   input: Input,
@@ -103,6 +174,7 @@ pub proof fn each_record_repeats(
   require input.are_whole_records(contents, start, size)
   claim input.has_no_first_copy(contents, start, size)
 
+  same_bytes_have_same_ends(input, contents, original, start, max(size, 0))
   prove every position in start..start + size {
     if input.is_boundary(contents, position) { input.is_repeat(contents, position) }
   } by {
@@ -119,9 +191,19 @@ spec fn Input.size_within(self, contents: [u8], position: Int, end: Int) -> Int 
   claim if position < end and @is_boundary(contents, end) {
     0 < result <= end - position
       and @is_boundary(contents, position + result)
-      and every at in position..position + result - 1 { @byte_at(contents, at) != @terminator() }
+      and every at in position..position + result - 1 { not @is_end(contents, at) }
   }
 
-  if position >= end or @byte_at(contents, position) == @terminator() { return 1 }
+  if position >= end or @is_end(contents, position) { return 1 }
   1 + @size_within(contents, position + 1, end)
+}
+
+// No quote can open past the end of the file.
+pub proof fn stays_closed(input: Input, contents: [u8], position: Int) {
+  decreases position
+  claim if position >= contents.size and input.is_end(contents, contents.size) {
+    input.is_end(contents, position)
+  }
+
+  if position > contents.size { stays_closed(input, contents, position - 1) }
 }

@@ -50,16 +50,29 @@ pub fn Terminators.find(edit self, bytes: [u8], format: Format, first: Quoting) 
   var block: Size = 0, count: Size = 0, quotings = Quotings.all(first)
   loop {
     invariant block <= whole_blocks and count <= @found.size
+    invariant quotings.last() == format.quoting_at(first, bytes, block * mask_size)
+    invariant lists_terminators(@found[..count], bytes, format, first, block * mask_size)
 
     if count + mask_size > @found.size { @found.grow_to(2 * (count + mask_size), 0) }
     if block == whole_blocks { break }
-    (block, count) =
-      search(bytes, format, edit quotings, block, count, edit @earlier[..whole_blocks], edit @found)
+    (block, count) = search(
+      bytes,
+      format,
+      proof_only(first),
+      edit quotings,
+      block,
+      count,
+      edit @earlier[..whole_blocks],
+      edit @found,
+    )
   }
 
   @earlier[whole_blocks] = u32(count)
   var quoting = quotings.last()
   for offset in whole_blocks * mask_size..bytes.size {
+    invariant count <= @found.size and quoting == format.quoting_at(first, bytes, offset)
+    invariant lists_terminators(@found[..count], bytes, format, first, offset)
+
     @found[count] = u32(offset)
     count += Int(format.is_end(quoting, bytes[offset]))
     quoting = format.step(quoting, bytes[offset])
@@ -73,6 +86,7 @@ pub fn Terminators.find(edit self, bytes: [u8], format: Format, first: Quoting) 
 simd fn search(
   bytes: [u8],
   format: Format,
+  first: ProofOnly<Quoting>,
   edit quotings: Quotings,
   first_block: Size,
   first_count: Size,
@@ -82,24 +96,25 @@ simd fn search(
   require earlier.size <= max_buffer_size / mask_size, earlier.size * mask_size <= bytes.size
   require found.size <= u32.max_value()
   proved require first_block <= earlier.size and first_count <= found.size
+  proved require quotings.last() == format.quoting_at(first, bytes, first_block * mask_size)
+  proved require lists_terminators(
+    found[..first_count],
+    bytes,
+    format,
+    first,
+    first_block * mask_size,
+  )
   claim result.0 <= earlier.size and result.1 <= found.size
-  claim every first: Quoting {
-    if (old quotings).last() == format.quoting_at(first, bytes, first_block * mask_size)
-        and lists_terminators(
-          (old found)[..first_count],
-          bytes,
-          format,
-          first,
-          first_block * mask_size,
-        ) {
-      quotings.last() == format.quoting_at(first, bytes, result.0 * mask_size)
-        and lists_terminators(found[..result.1], bytes, format, first, result.0 * mask_size)
-    }
-  }
+  claim quotings.last() == format.quoting_at(first, bytes, result.0 * mask_size)
+  claim lists_terminators(found[..result.1], bytes, format, first, result.0 * mask_size)
 
   var count = first_count
   max_count = found.size - mask_size
   for block in first_block..earlier.size {
+    invariant count <= found.size
+    invariant quotings.last() == format.quoting_at(first, bytes, block * mask_size)
+    invariant lists_terminators(found[..count], bytes, format, first, block * mask_size)
+
     if count > max_count { return (block, count) }
     at = block * mask_size
     mask = format.next_ends(edit quotings, bytes, at)

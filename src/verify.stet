@@ -6,7 +6,10 @@ import masks
 import ./batches { Layout }
 import ./extents { are_whole, covers }
 import ./groups { Groups }
-import ./input { Checkpoint, Comparer, Input, Window, each_record_repeats }
+import ./input {
+  Checkpoint, Comparer, Input, Window, each_record_repeats, read_has_same_ends,
+  records_start_afresh,
+}
 import ./pieces { Piece, PieceBits, Stretch }
 import ./runs { Entry }
 import ./terminators { Terminators }
@@ -149,6 +152,7 @@ fn check_overhang(input: Input, take piece: Piece) -> Checked {
     (position, original) = (suspect.position, suspect.original)
     var comparer = Comparer(), own = Window()
     size = comparer.size_if_repeat(input, suspect) else {
+      proof records_start_afresh(input, position)
       whole = own.record_size(input, position)
       mismatches.push(Mismatch { position, original, size: whole })
       whole
@@ -461,6 +465,15 @@ fn compare_in_one_read(
 // Originals come back from the temporary file, and a line in a quoted field could pass for one.
 // `bytes` are the file's, from the checkpoint on.
 fn check_row_starts(input: Input, stretches: [Stretch], from: Checkpoint, bytes: [u8]) {
+  claim every contents: List<u8> {
+    if succeeds
+        and input.has_bytes_at(contents, from.position, bytes)
+        and from.quoting == input.quoting_at(contents, from.position) {
+      every stretch in stretches { input.is_boundary(contents, stretch.original) }
+    }
+  }
+
+  proof read_has_same_ends(input, from.position, from.quoting, bytes)
   var ends = Terminators()
   ends.find(bytes, input.format, from.quoting)
   for stretch in stretches {
@@ -482,7 +495,10 @@ simd fn find_mismatches(
 ) {
   claim (old mismatches).is_prefix_of(mismatches)
   claim every contents: List<u8> {
-    if held.shows(input, contents) and input.has_bytes_at(contents, start, originals) {
+    if held.shows(input, contents)
+        and input.has_bytes_at(contents, start, originals)
+        and (input.format is :lines(_)
+          or every stretch in stretches { input.is_boundary(contents, stretch.original) }) {
       are_compared(input, contents, held.start, stretches, mismatches)
     }
   }

@@ -89,30 +89,49 @@ spec fn OpenRecord.is_from(self, key: HashKey, input: Input, contents: [u8]) -> 
   opaque
 
   @position <= @hashed_to
+    and input.is_end(contents, contents.size)
     and input.is_boundary(contents, @position)
     and has_no_boundary(input, contents, @position + 1, @hashed_to + 1)
+    and @quoting == input.quoting_at(contents, @hashed_to)
     and key.hash(initial_state, input.record_from(contents, @position))
       == key.hash(@state, input.record_from(contents, @hashed_to))
 }
 
+// Whether the file has these bytes at `position`, and none of them ends a record.
+spec fn is_in_one_record(input: Input, contents: [u8], position: Int, bytes: [u8]) -> Bool {
+  input.has_bytes_at(contents, position, bytes)
+    and input.is_end(contents, contents.size)
+    and every at in position..position + bytes.size { not input.is_end(contents, at) }
+}
+
 proof fn record_goes_on(input: Input, position: Int, bytes: [u8]) {
-  require not bytes.has(input.terminator())
   claim every contents: List<u8> {
-    if input.has_bytes_at(contents, position, bytes) {
+    if is_in_one_record(input, contents, position, bytes) {
       bytes.is_prefix_of(input.record_from(contents, position))
         and has_no_boundary(input, contents, position + 1, position + bytes.size + 1)
         and input.record_from(contents, position)
           == bytes + input.record_from(contents, position + bytes.size)
     }
+  } by {
+    prove if is_in_one_record(input, contents, position, bytes) and bytes.size > 0 {
+      0 <= position and position + bytes.size <= contents.size
+    } by {
+      stays_closed(input, contents, position)
+      prove not input.is_end(contents, position)
+    }
+
+    prove if is_in_one_record(input, contents, position, bytes) and bytes.size > 0 {
+      input.end_from(contents, position) == input.end_from(contents, position + bytes.size)
+    }
   }
 }
 
 proof fn record_ends(scheme: Scheme, input: Input, record: OpenRecord, bytes: [u8], end: Size) {
-  require not bytes.has(input.terminator()), end == record.hashed_to + bytes.size + 1
+  require end == record.hashed_to + bytes.size + 1
   claim every contents: List<u8> {
     key = HashKey(scheme.seed)
     if record.is_from(key, input, contents)
-        and input.has_bytes_at(contents, record.hashed_to, bytes)
+        and is_in_one_record(input, contents, record.hashed_to, bytes)
         and input.is_boundary(contents, end) {
       scheme.entries(input, contents, record.position, end) == [
         Entry { position: record.position, value: scheme.shorten(key.hash(record.state, bytes)) },
@@ -132,7 +151,9 @@ pub proof fn repeats_share_fingerprints(scheme: Scheme, input: Input) {
   claim every contents: List<u8> {
     entries = scheme.entries(input, contents, 0, input.size)
     every position in 0..min(input.size, contents.size) {
-      if input.is_boundary(contents, position) and input.is_repeat(contents, position) {
+      if input.is_end(contents, contents.size)
+          and input.is_boundary(contents, position)
+          and input.is_repeat(contents, position) {
         any entry in entries { entry.position == position and is_repeated(entries, entry) }
       }
     }
