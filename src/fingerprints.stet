@@ -133,6 +133,7 @@ fn scan_segment(
     spec from = record.position
     size =
       window.load_padded(input, record.hashed_to, max(input.chunk_size, hash_block), hash_block)
+    is_last_read = record.hashed_to + size > input.size
     ends.find(window.padded()[..size], input.format, record.quoting)
     hash_records(
       input,
@@ -148,6 +149,8 @@ fn scan_segment(
     if record.position >= end {
       proof entries_before(scheme, input, from, end, record.position)
       entries.retain(entry => entry.position < end)
+    } else if is_last_read {
+      fail input.changed_error()  // A quote that was closed no longer is.
     }
 
     prove every contents: List<u8> {

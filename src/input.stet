@@ -64,11 +64,13 @@ pub spec fn Window.shows_part(self, input: Input, contents: [u8], start: Int, en
 
 // Moves the window to `position`, and reads `wanted` bytes, or as many as there are.
 pub fn Window.load(edit self, input: Input, position: Size, wanted: Int) {
-  require position <= input.size, wanted > 0
+  require wanted > 0
   claim every contents: List<u8> {
     if succeeds and input.holds(contents) { @shows(input, contents) }
   }
 
+  // Only a row whose quote was closed at first, and no longer is, leads past the last terminator.
+  if position > input.size { fail input.changed_error() }
   count = min(wanted, input.size + 1 - position)
   in_file = min(wanted, input.size - position)
   @filled = 0

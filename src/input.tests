@@ -81,3 +81,11 @@ test "an unclosed quote's line counts quoted newlines, and isn't that of a doubl
     each(("\"", 1), ("\"\"\"\n\"\"", 1), ("\"\n\",5\",\"\n\"\"\n", 2), ("\n\n\"", 3))
   expect rows_of(contents, each(1, 2, 100)) fails UnclosedQuote(e) and e.line == line
 }
+
+test "a row that no longer ends means that the file changed" {
+  input = rows_of("a\n\"b\"", each(1, 9))
+  io.open_to_write("in").write_at(4, "x")
+  var window = Window()
+  expect window.record_size(input, 2) fails io.Error { reason: :changed, .. }
+  expect window.each_piece(input, 2, _ => {}) fails io.Error { reason: :changed, .. }
+}

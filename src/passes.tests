@@ -220,3 +220,11 @@ test "a line in a quoted field passes for neither a suspect nor an original" {
     else => expect copied is none
   }
 }
+
+test "a quote that comes or goes after the checkpoints were noted is a change" {
+  contents = "a\n\"b\n\"\na\n\"b\n\"\n" + "c".repeat(each(1, 255))
+  input = rows_of(contents, 5)
+  Fs.time += 1_000_000_000
+  io.open_to_write("in").write_at(each(0..15), each("\"", "x"))
+  expect keep_first(input, ".", tiny_plan(48), 0) fails io.Error { reason: :changed, .. }
+}
