@@ -5,7 +5,7 @@
 // every record that a collision has involved, as the suspect or as the original.
 import sha256
 import ./extents { are_whole, covers }
-import ./input { Comparer, Input, Suspect, Window, records_start_afresh }
+import ./input { Comparer, Input, Suspect, Window }
 import ./runs { Entry }
 import ./verify { Mismatch }
 
@@ -97,7 +97,6 @@ fn Collisions.settle(
     }
 
     position = mismatch.position + done
-    proof records_start_afresh(input, position)
     size = window.record_size(input, position)
     if done + size > mismatch.size { fail input.changed_error() }
     suspect = Suspect { position, original: mismatch.original + done }

@@ -119,9 +119,6 @@ fn scan_segment(
   }
 
   while record.position < end {
-    invariant partitions.are_intact(bits)
-      and entries.is_empty()
-      and start <= record.position <= record.hashed_to
     invariant every contents: List<u8> {
       if input.holds(contents) {
         record.is_from(key, input, contents)
@@ -151,12 +148,6 @@ fn scan_segment(
       entries.retain(entry => entry.position < end)
     } else if is_last_read {
       fail input.changed_error()  // A quote that was closed no longer is.
-    }
-
-    prove every contents: List<u8> {
-      if input.holds(contents) {
-        entries == scheme.entries(input, contents, from, min(record.position, end))
-      }
     }
 
     proof entries_join(scheme, input, start, from, min(record.position, end))

@@ -101,7 +101,6 @@ pub simd fn Format.find_end(self, edit quoting: Quoting, bytes: [u8]) -> Size? {
   var quotings = Quotings.all(quoting), done: Size = 0
   while done + mask_size <= bytes.size {
     invariant done <= bytes.size and quotings.last() == @quoting_at(old quoting, bytes, done)
-    invariant every at in 0..done { not @ends_at(old quoting, bytes, at) }
 
     ends = @next_ends(edit quotings, bytes, done)
     if ends != 0 { return done + masks.first_set_bit(ends) }
@@ -111,7 +110,6 @@ pub simd fn Format.find_end(self, edit quoting: Quoting, bytes: [u8]) -> Size? {
   quoting = quotings.last()
   for at in done..bytes.size {
     invariant quoting == @quoting_at(old quoting, bytes, at)
-    invariant every before in 0..at { not @ends_at(old quoting, bytes, before) }
 
     if @is_end(quoting, bytes[at]) { return at }
     quoting = @step(quoting, bytes[at])

@@ -93,7 +93,7 @@ pub spec fn Input.record_from(self, contents: [u8], position: Int) -> [u8] {
   contents[position..@end_from(contents, position)]
 }
 
-pub spec fn Input.end_from(self, contents: [u8], position: Int) -> Int {
+spec fn Input.end_from(self, contents: [u8], position: Int) -> Int {
   decreases contents.size - position
   claim if position <= contents.size {
     position <= result <= contents.size
@@ -181,6 +181,8 @@ pub proof fn each_record_repeats(
     earlier = position - start + original
     own_size = input.size_within(contents, position, start + size)
     prove input.is_boundary(contents, earlier)
+
+    // The record ends within the bytes that were compared, and so its original does too.
     prove input.are_identical(contents, earlier, position, own_size)
   }
 }

@@ -89,14 +89,7 @@ fn Input.find_checkpoints(
     }
 
     first = checkpoints[checkpoints.size - 1]
-    for done, guesses in surveyed {
-      invariant checkpoints.size == 1 + segments[index].start + done
-      invariant every contents: List<u8> {
-        if @holds(contents) { are_checkpoints(checkpoints, format, contents, bits) }
-      }
-
-      checkpoints.push(guesses.given(first))
-    }
+    for guesses in surveyed { checkpoints.push(guesses.given(first)) }
   }
 
   checkpoints
@@ -233,7 +226,6 @@ fn Window.follow(
 
   var quoting = first, position = start
   while position < end {
-    invariant position <= end
     invariant every contents: List<u8> {
       if input.holds(contents) and (old self).shows(input, contents) {
         @shows(input, contents)

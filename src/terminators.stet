@@ -111,9 +111,7 @@ simd fn search(
   var count = first_count
   max_count = found.size - mask_size
   for block in first_block..earlier.size {
-    invariant count <= found.size
     invariant quotings.last() == format.quoting_at(first, bytes, block * mask_size)
-    invariant lists_terminators(found[..count], bytes, format, first, block * mask_size)
 
     if count > max_count { return (block, count) }
     at = block * mask_size

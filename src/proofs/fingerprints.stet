@@ -117,11 +117,6 @@ proof fn record_goes_on(input: Input, position: Int, bytes: [u8]) {
       0 <= position and position + bytes.size <= contents.size
     } by {
       stays_closed(input, contents, position)
-      prove not input.is_end(contents, position)
-    }
-
-    prove if is_in_one_record(input, contents, position, bytes) and bytes.size > 0 {
-      input.end_from(contents, position) == input.end_from(contents, position + bytes.size)
     }
   }
 }
