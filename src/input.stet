@@ -20,7 +20,7 @@ pub type Input {
   pub readonly format: Format,
   pub readonly chunk_size: ChunkSize,  // how much to read at a time when reading in order
   checkpoints: List<Quoting> = [],     // only for CSV
-  checkpoint_bits: CheckpointBits = 0,
+  pub readonly checkpoint_bits: CheckpointBits = 0,
 }
 
 pub fn Input.open(path: Path, terminator: u8, chunk_size: ChunkSize) -> Input {

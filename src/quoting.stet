@@ -40,15 +40,14 @@ pub inline fn Quotings.next(self, quotes: u64, separators: u64) -> Quotings {
       and has_bit(result.unquoted, k) == not (was_quoted or is_special or has_bit(separators, k))
   } by bits
 
-  if quotes == 0 {
-    quoted = fill(@quoted >> 63 == 1)
-    return Quotings { unquoted: ~(quoted | separators), quoted }
-  }
-
   odd = running_parity(quotes) ^ fill(@quoted >> 63 == 1)
   others = ~(quotes | separators)
   was_unquoted = @unquoted >> 63
-  text_if_straight = extend(others & ~odd, ~separators, was_unquoted)
+  text = others & ~odd
+
+  // Most exports have no quote in ordinary text.
+  if quotes & ((text <<% 1) | was_unquoted) == 0 { return Quotings { unquoted: text, quoted: odd } }
+  text_if_straight = extend(text, ~separators, was_unquoted)
   text_if_turned = extend(others & odd, ~separators, 0)
 
   // A separator that follows ordinary text isn't quoted, whatever the count is.

@@ -55,11 +55,11 @@ pub fn Terminators.find(edit self, bytes: [u8], format: Format, first: Quoting) 
 
     if count + mask_size > @found.size { @found.grow_to(2 * (count + mask_size), 0) }
     if block == whole_blocks { break }
-    (block, count) = search(
+    (block, count, quotings) = search(
       bytes,
       format,
       proof_only(first),
-      edit quotings,
+      quotings,
       block,
       count,
       edit @earlier[..whole_blocks],
@@ -82,17 +82,17 @@ pub fn Terminators.find(edit self, bytes: [u8], format: Format, first: Quoting) 
 }
 
 // Searches on from `first_block` until the end, or until `found` may be too short. It returns the
-// next block, and the count so far.
+// next block, and the count and the quotings so far.
 simd fn search(
   bytes: [u8],
   format: Format,
   first: ProofOnly<Quoting>,
-  edit quotings: Quotings,
+  quotings: Quotings,
   first_block: Size,
   first_count: Size,
   edit earlier: [u32],
   edit found: [u32],
-) -> (Size, Size) {
+) -> (Size, Size, Quotings) {
   require earlier.size <= max_buffer_size / mask_size, earlier.size * mask_size <= bytes.size
   require found.size <= u32.max_value()
   proved require first_block <= earlier.size and first_count <= found.size
@@ -105,22 +105,22 @@ simd fn search(
     first_block * mask_size,
   )
   claim result.0 <= earlier.size and result.1 <= found.size
-  claim quotings.last() == format.quoting_at(first, bytes, result.0 * mask_size)
+  claim result.2.last() == format.quoting_at(first, bytes, result.0 * mask_size)
   claim lists_terminators(found[..result.1], bytes, format, first, result.0 * mask_size)
 
-  var count = first_count
+  var count = first_count, latest = quotings
   max_count = found.size - mask_size
   for block in first_block..earlier.size {
-    invariant quotings.last() == format.quoting_at(first, bytes, block * mask_size)
+    invariant latest.last() == format.quoting_at(first, bytes, block * mask_size)
 
-    if count > max_count { return (block, count) }
+    if count > max_count { return (block, count, latest) }
     at = block * mask_size
-    mask = format.next_ends(edit quotings, bytes, at)
+    mask = format.next_ends(edit latest, bytes, at)
     earlier[block] = u32(count)
     count += store_set_bits(mask, at, edit found, count)
   }
 
-  (earlier.size, count)
+  (earlier.size, count, latest)
 }
 
 // Stores `at` plus the position of each set bit, from `found[start]` on, and returns their number.

@@ -457,22 +457,31 @@ fn compare_in_one_read(
 
   from = input.checkpoint_for(max(low - 1, 0))
   originals.load(input, from.position, high - from.position)
+  if input.format is :csv(_) { check_row_starts(input, stretches, from, edit originals) }
   bytes = originals.bytes_from(from.position)
-  if input.format is :csv(_) { check_row_starts(input, stretches, from, bytes) }
   find_mismatches(input, held, stretches, from.position, bytes, edit mismatches)
 }
 
 // Originals come back from the temporary file, and a line in a quoted field could pass for one.
-// `bytes` are the file's, from the checkpoint on.
-fn check_row_starts(input: Input, stretches: [Stretch], from: Checkpoint, bytes: [u8]) {
+// The window has them all, and starts at the checkpoint.
+fn check_row_starts(input: Input, stretches: [Stretch], from: Checkpoint, edit originals: Window) {
   claim every contents: List<u8> {
     if succeeds
-        and input.has_bytes_at(contents, from.position, bytes)
+        and input.holds(contents)
+        and (old originals).shows(input, contents)
         and from.quoting == input.quoting_at(contents, from.position) {
-      every stretch in stretches { input.is_boundary(contents, stretch.original) }
+      originals.shows(input, contents)
+        and every stretch in stretches { input.is_boundary(contents, stretch.original) }
     }
   }
 
+  // If there are more checkpoints than originals, most of the bytes needn't be searched.
+  if stretches.size < originals.bytes_from(from.position).size >> input.checkpoint_bits {
+    for stretch in stretches { originals.load_record(input, stretch.original) }
+    return
+  }
+
+  bytes = originals.bytes_from(from.position)
   proof read_has_same_ends(input, from.position, from.quoting, bytes)
   var ends = Terminators()
   ends.find(bytes, input.format, from.quoting)
