@@ -41,7 +41,18 @@ pub spec fn lists_terminators(
 }
 
 // `first` is the quoting before the bytes.
-pub fn Terminators.find(edit self, bytes: [u8], format: Format, first: Quoting) {
+pub simd fn Terminators.find(edit self, bytes: [u8], format: Format, first: Quoting) {
+  require bytes.size <= max_buffer_size
+  claim lists_terminators(@offsets(), bytes, format, first, bytes.size)
+
+  // Each format gets its own copy of the loop, so that lines pay nothing for quotes.
+  match format {
+    :lines(terminator) => @find_as(bytes, :lines(terminator), first)
+    :csv(delimiter) => @find_as(bytes, :csv(delimiter), first)
+  }
+}
+
+inline fn Terminators.find_as(edit self, bytes: [u8], format: Format, first: Quoting) {
   require bytes.size <= max_buffer_size
   claim lists_terminators(@offsets(), bytes, format, first, bytes.size)
 
@@ -83,7 +94,7 @@ pub fn Terminators.find(edit self, bytes: [u8], format: Format, first: Quoting) 
 
 // Searches on from `first_block` until the end, or until `found` may be too short. It returns the
 // next block, and the count and the quotings so far.
-simd fn search(
+inline fn search(
   bytes: [u8],
   format: Format,
   first: ProofOnly<Quoting>,
