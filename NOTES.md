@@ -27,4 +27,5 @@ None.
 - The temporary file has no checksums. One that gives back wrong bytes can't lose a record. It can leave a repeat in with exit code 0, or fail the run, with a panic or a message that the input changed.
 - If records average under about 8 bytes, the temporary file is larger than the input.
 - `--memory` is a target. The index of spilled blocks is extra, at under 1% of the temporary space. The positions of records that collide are also kept in memory. At most one core is used for each 16M.
+- With `--csv` the whole file is read once before the output or the temporary file is opened, so a fault in either is reported only after that.
 - Ctrl-C, SIGTERM and SIGHUP remove an unfinished `--out` file, and then end the program by that signal. That can take 2 s if the reader of its output has paused. A `kill -9` leaves a hidden file beside OUT, whose name ends in `.saving~`.
