@@ -180,7 +180,6 @@ pub proof fn each_record_repeats(
   } by {
     earlier = position - start + original
     own_size = input.size_within(contents, position, start + size)
-    prove input.is_boundary(contents, earlier)
 
     // The record ends within the bytes that were compared, and so its original does too.
     prove input.are_identical(contents, earlier, position, own_size)

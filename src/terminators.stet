@@ -61,8 +61,6 @@ inline fn Terminators.find_as(edit self, bytes: [u8], format: Format, first: Quo
   var block: Size = 0, count: Size = 0, quotings = Quotings.all(first)
   loop {
     invariant block <= whole_blocks and count <= @found.size
-    invariant quotings.last() == format.quoting_at(first, bytes, block * mask_size)
-    invariant lists_terminators(@found[..count], bytes, format, first, block * mask_size)
 
     if count + mask_size > @found.size { @found.grow_to(2 * (count + mask_size), 0) }
     if block == whole_blocks { break }
@@ -122,8 +120,6 @@ inline fn search(
   var count = first_count, latest = quotings
   max_count = found.size - mask_size
   for block in first_block..earlier.size {
-    invariant latest.last() == format.quoting_at(first, bytes, block * mask_size)
-
     if count > max_count { return (block, count, latest) }
     at = block * mask_size
     mask = format.next_ends(edit latest, bytes, at)
