@@ -1,15 +1,16 @@
 # Notes
 
 ## Open questions
-None.
+- Should `--dropped` be able to save its list over the input? The ticket has `--out` work as it does today, when it may name the input. But the list would then replace every record that has no repeat, against rule 1. So that one case is refused.
 
 ## Rules that must always hold
 1. A record is kept whole or dropped whole, and is dropped only when an earlier whole record has identical bytes, even if fingerprints collide. With `--csv`, text inside a quoted field never counts as a record.
-2. Each record comes out once, so running the command on its own output, with the same options, removes nothing.
+2. Each record is in the ordinary result once, so running the command on that, with the same options, removes nothing.
 3. Survivors keep their original order, and their bytes.
 4. Only fingerprints and positions are spilled, so temporary space is far smaller than the input when records are long. With `--csv` it goes by the number of rows, not of lines.
 5. Neither the file nor any one record has to fit in memory, and the answer never depends on the memory or the number of cores.
 6. A run that fails says so, and never leaves half a result in the file that `--out` names.
+7. Each record of the file is either in the ordinary result or in the list that `--dropped` gives, and never in both, so their sizes add up to the file's.
 
 ## Other rules
 - A record is a line, or with `-z` the bytes up to a NUL, or with `--csv` a row. Its terminator isn't part of it, so a last record with none repeats an earlier one that has one.
@@ -19,6 +20,8 @@ None.
 - The copy may follow close behind the check, but no byte is copied or dropped until its piece has been checked.
 - Bytes are compared as they are. A CR before a newline, or a byte-order mark, is part of its record, and an empty line is a record like any other.
 - A last record that has no terminator and survives is copied without one.
+- `--dropped` gives a list in place of the ordinary result: every copy but the first, in the file's order, each with its own bytes and its terminator if it has one. An empty list is a success, and `--out` saves it too. `--stats` counts as in an ordinary run.
+- With `--dropped`, an `--out` that is the input, by any name, is refused with exit code 1, and the input is left as it is.
 - A pipe is refused as the input, since reading it twice would mean spilling all of it.
 - A run whose standard output is the input, as in `keepfirst FILE >> FILE`, is refused with exit code 1.
 - If the input changes during a run, the run fails with exit code 1, and anything that it has printed should be discarded. A change that keeps both the size and the modification time isn't noticed.
