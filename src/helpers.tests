@@ -146,3 +146,19 @@ pub fn plain_keep_first_rows(contents: [u8], delimiter: u8 = ',') -> List<u8> {
 
   output
 }
+
+// What --dropped lists: every copy but the first. The records are given with their terminators.
+pub fn plain_repeats(records: [List<u8>], terminator: u8 = '\n') -> List<u8> {
+  var copies = Map<List<u8>, Int>(), list = List<u8>()
+  for whole in records {
+    record = whole.strip_suffix([terminator]) else whole[..]
+    copies.increment(record)
+    if copies[record] > 1 { list.extend(whole) }
+  }
+
+  list
+}
+
+pub fn plain_lines(contents: [u8], terminator: u8 = '\n') -> List<List<u8>> {
+  contents.split_inclusive(terminator).map(line => copy line)
+}

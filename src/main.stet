@@ -106,7 +106,7 @@ fn choose_destination(out: Path?, old_output: io.Stat?, source: io.Stat) -> Dest
 
 fn run(options: Options) -> Summary {
   // The passes' claims are for an input whose checkpoints are right, and whose quotes are closed.
-  claim before passes.keep_first(input, _, _, _) {
+  claim before passes.keep_first(input, _, _, _, _) {
     every contents: List<u8> {
       if input.reads_as(contents) { input.holds(contents) }
     }
@@ -130,7 +130,7 @@ fn run(options: Options) -> Summary {
     output.write(
       destination,
       plan.sync_every,
-      () => passes.keep_first(input, temp_folder, plan, seed),
+      () => passes.keep_first(input, :survivors, temp_folder, plan, seed),
     )
   }
 }

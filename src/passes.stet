@@ -8,7 +8,7 @@ import ./pieces { Piece, Spans, Workspace }
 import ./plan { Plan }
 import ./runs { Run }
 import ./spill { BlockPool, Blocks, Spill, blocks_read_back }
-import ./survivors { Copier, Transcript }
+import ./survivors { Copier, Selection, Transcript }
 import ./suspects { Partitions, all_entries }
 import ./verify { Checked, Held, are_ready, are_sound }
 
@@ -20,8 +20,15 @@ pub data Summary {
   transcript: ProofOnly<Transcript>,
 }
 
-// Sends the first copy of each record to the output. If it fails, discard what it has sent.
-pub fn keep_first(input: Input, temp_folder: Path, plan: Plan, seed: u64) -> Summary {
+// Sends the first copy of each record to the output, or else all the other copies. If it fails,
+// discard what it has sent.
+pub fn keep_first(
+  input: Input,
+  selection: Selection,
+  temp_folder: Path,
+  plan: Plan,
+  seed: u64,
+) -> Summary {
   // A record is dropped only if an earlier one is identical, and the rest keep their order and
   // their bytes. That holds whatever the fingerprints are, and whatever the temporary file gives
   // back.
@@ -39,7 +46,7 @@ pub fn keep_first(input: Input, temp_folder: Path, plan: Plan, seed: u64) -> Sum
     spill = Spill.create(temp_folder, plan.block_size)
     (found, records) = find_suspects(input, spill, plan, seed)
     input.check_unchanged()  // This early look saves printing what would have to be discarded.
-    copier = check_and_copy(input, spill, found, plan)
+    copier = check_and_copy(input, selection, spill, found, plan)
     (dropped, collisions) = (copier.dropped, copier.collisions.count)
     transcript = copier.finish(input)
     input.check_unchanged()
@@ -70,7 +77,13 @@ fn find_suspects(input: Input, spill: Spill, plan: Plan, seed: u64) -> (List<Run
 }
 
 // The copy follows close behind the check, so it uses the bytes that were read for that.
-fn check_and_copy(input: Input, spill: Spill, take found: List<Run>, plan: Plan) -> Copier {
+fn check_and_copy(
+  input: Input,
+  selection: Selection,
+  spill: Spill,
+  take found: List<Run>,
+  plan: Plan,
+) -> Copier {
   claim Copier.new.calls.size <= 1
   claim never uses files except [files.read]
   claim every contents: List<u8> {
@@ -78,7 +91,7 @@ fn check_and_copy(input: Input, spill: Spill, take found: List<Run>, plan: Plan)
   }
 
   var schedule = Schedule(Spans(found), plan.layout)
-  var progress = Progress { copier: Copier(plan.output_block_size) }
+  var progress = Progress { copier: Copier(selection, plan.output_block_size) }
   loop {
     invariant every contents: List<u8> {
       if input.holds(contents) { progress.is_sound(input, contents) }

@@ -4,7 +4,8 @@ import system { FakeDisk }
 import ./fingerprints { FingerprintBits }
 import ./helpers {
   CsvLetter, Letter, closed, input_of, plain_csv, plain_keep_first, plain_keep_first_rows,
-  roomy_outbox, rows_of, run_of, sent_bytes, spell, spell_csv, suspect_of,
+  plain_lines, plain_repeats, roomy_outbox, rows_of, run_of, sent_bytes, spell, spell_csv,
+  suspect_of,
 }
 import ./input { CheckpointBits, ChunkSize }
 import ./output { Outbox }
@@ -23,12 +24,18 @@ fn run_passes(
   (sent_bytes(), summary)
 }
 
-fn keep_first_of(input: Input, contents: [u8], plan: Plan, seed: u64) -> Summary {
+fn keep_first_of(
+  input: Input,
+  contents: [u8],
+  plan: Plan,
+  seed: u64,
+  selection: Selection = :survivors,
+) -> Summary {
   // The proofs have this as their condition, and would say nothing if real runs didn't meet it.
   // Tests report a part that no run reaches, which is about kinds of read that aren't used here.
   tested claim if succeeds { input.holds(contents) }
 
-  keep_first(input, ".", plan, seed)
+  keep_first(input, selection, ".", plan, seed)
 }
 
 // So small that a few records cross chunks, fill blocks, overflow tables and cross pieces.
@@ -79,11 +86,15 @@ fn random_plan(edit rng: random.Rng) -> Plan {
   }
 }
 
+fn shuffled_repeats(edit rng: random.Rng) -> Text {
+  records = List.filled_by(30, i => "x".repeat(rng.below(2 << (i % 10))) + "{i % 3}")
+  List.filled_by(80, _ => records[rng.below(30)][..]).join("\n")
+}
+
 test "it matches the plain version on shuffled repeats, under any plan" (seed: u32) {
   var rng = random.new(seed)
   plan = random_plan(edit rng)
-  records = List.filled_by(30, i => "x".repeat(rng.below(2 << (i % 10))) + "{i % 3}")
-  contents = List.filled_by(80, _ => records[rng.below(30)][..]).join("\n")
+  contents = shuffled_repeats(edit rng)
   expect_first_copies(contents, plan, 8 + rng.below(700), seed)
 }
 
@@ -108,6 +119,7 @@ fn copy_with(input: Input, made_up: [Entry], layout: Layout) -> List<u8>? {
     plan = Plan { ..tiny_plan(0), layout }
     copier = check_and_copy(
       input,
+      :survivors,
       spill,
       [run_of(spill, made_up)],
       plan,
@@ -157,14 +169,14 @@ test "long records spill a few bytes each, and not their contents" {
 test "a full temporary disk is a failure" {
   input = input_of("a\nb\n".repeat(50), 5)
   Fs.free_bytes = 0
-  expect keep_first(input, ".", tiny_plan(48), 0) fails io.Error { reason: :full, .. }
+  expect keep_first(input, :survivors, ".", tiny_plan(48), 0) fails io.Error { reason: :full, .. }
 }
 
 test "when the disk fails, so does the run, or else its output is right" {
   contents = "a\nb\nc\nb\na\nd\nc\ne\na\ne\nf\nb"
   input = input_of(contents, 16)
   simulate(() => {
-    _ = keep_first(input, ".", tiny_plan(2), 0) catch _ { return }
+    _ = keep_first(input, :survivors, ".", tiny_plan(2), 0) catch _ { return }
     expect sent_bytes() == "a\nb\nc\nd\ne\nf\n".bytes
   })
 }
@@ -183,7 +195,7 @@ fn expect_first_rows(
   expect summary.records - summary.dropped == plain_csv(output).rows.size
 
   // A second run removes nothing.
-  _ = keep_first(rows_of(output, chunk_size, bits), ".", plan, seed +% 99)
+  _ = keep_first(rows_of(output, chunk_size, bits), :survivors, ".", plan, seed +% 99)
   expect sent_bytes() == output
 }
 
@@ -226,5 +238,53 @@ test "a quote that comes or goes after the checkpoints were noted is a change" {
   input = rows_of(contents, 5)
   Fs.time += 1_000_000_000
   io.open_to_write("in").write_at(each(0..15), each("\"", "x"))
-  expect keep_first(input, ".", tiny_plan(48), 0) fails io.Error { reason: :changed, .. }
+  expect keep_first(input, :survivors, ".", tiny_plan(48), 0) fails io.Error {
+    reason: :changed,
+    ..,
+  }
+}
+
+// `records` are the plain version's. The two runs have different seeds, as real ones do.
+fn expect_repeats_listed(input: Input, records: [List<u8>], plan: Plan, seed: u64) {
+  contents = records.flatten()
+  listing = keep_first_of(input, contents, plan, seed, :drops)
+  list = sent_bytes()
+  expect list == plain_repeats(records)
+
+  ordinary = keep_first_of(input, contents, plan, seed +% 99)
+  expect list.size + sent_bytes().size == contents.size
+  expect (listing.records, listing.dropped) == (ordinary.records, ordinary.dropped)
+}
+
+test "the list matches the plain version, however weak the fingerprints" (
+  letters: List<Letter>,
+  seed: u64,
+) {
+  contents = spell(letters)
+  expect_repeats_listed(
+    input_of(contents, 5),
+    plain_lines(contents),
+    tiny_plan(each(0, 2, 48)),
+    seed,
+  )
+}
+
+test "the list of rows matches the plain version, however weak the fingerprints" (
+  letters: List<CsvLetter>,
+  seed: u64,
+) {
+  contents = closed(spell_csv(letters + letters))
+  expect_repeats_listed(
+    rows_of(contents, 5),
+    plain_csv(contents).rows,
+    tiny_plan(each(0, 2, 48)),
+    seed,
+  )
+}
+
+test "the list of shuffled repeats matches the plain version, under any plan" (seed: u32) {
+  var rng = random.new(seed)
+  plan = random_plan(edit rng)
+  contents = shuffled_repeats(edit rng)
+  expect_repeats_listed(input_of(contents, 8 + rng.below(700)), plain_lines(contents), plan, seed)
 }

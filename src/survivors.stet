@@ -1,4 +1,4 @@
-// The last pass: a sequential copy of everything that isn't dropped.
+// The last pass: a sequential copy of everything that isn't dropped, or else of all that is.
 import ./collisions { Collisions }
 import ./extents { are_whole, covers, without }
 import ./input { ChunkSize, Input }
@@ -6,9 +6,12 @@ import ./output
 import ./runs { Entry }
 import ./verify { Checked, cache_line }
 
-// A piece has left this core's cache, if it was ever there, so its survivors are fetched early.
+// A piece has left this core's cache, if it was ever there, so what's copied is fetched early.
 const prefetch_distance = 8
 const prefetch_size = 256
+
+// Which records go to the output.
+pub type Selection = survivors | drops
 
 // What a copy has done, as proofs see it.
 pub spec data Transcript { drops: List<Entry>, output: List<u8> }
@@ -51,7 +54,9 @@ spec fn can_drop(input: Input, contents: [u8], drops: [Entry]) -> Bool {
 
 // Takes the pieces in position order, so that their drops make one rising stream.
 pub type Copier {
-  position: Size = 0,  // all that's before this has been copied or dropped
+  selection: Selection,
+  position: Size = 0,  // each byte before this is known to survive or to be dropped
+  reached: Size = 0,   // where the last piece ended. A drop can take `position` past that
   pub readonly dropped: Int = 0,
   pub readonly collisions: Collisions = Collisions(),
   blocks: BlockSender,
@@ -64,7 +69,9 @@ pub spec fn Copier.is_sound(self, input: Input, contents: [u8]) -> Bool {
   Transcript { drops: @drops, output: @blocks.added() }.is_sound_to(input, contents, @position)
 }
 
-pub fn Copier.new(block_size: ChunkSize) -> Copier { Copier { blocks: BlockSender { block_size } } }
+pub fn Copier.new(selection: Selection, block_size: ChunkSize) -> Copier {
+  Copier { selection, blocks: BlockSender { block_size } }
+}
 
 pub fn Copier.add(edit self, input: Input, piece: Checked) {
   claim every contents: List<u8> {
@@ -82,14 +89,14 @@ pub fn Copier.add(edit self, input: Input, piece: Checked) {
   first_copies = @collisions.first_copies(input, piece.mismatches)
   @dropped += piece.suspect_count - first_copies.size
   if first_copies.is_empty() {
-    @copy_past(input, piece, piece.suspects)
+    @copy_selected(input, piece, piece.suspects)
   } else {
-    @copy_past(input, piece, without(piece.suspects, first_copies))
+    @copy_selected(input, piece, without(piece.suspects, first_copies))
   }
 }
 
 pub fn Copier.finish(take self, input: Input) -> ProofOnly<Transcript> {
-  require input.size <= @position <= input.size + 1
+  require input.size <= @position <= input.size + 1, @reached == input.size
   claim every contents: List<u8> {
     if succeeds and contents.size == input.size and @is_sound(input, contents) {
       result.only_drops_repeats(input, contents)
@@ -98,6 +105,15 @@ pub fn Copier.finish(take self, input: Input) -> ProofOnly<Transcript> {
 
   @blocks.flush()
   proof_only(Transcript { drops: @drops, output: @blocks.sent })
+}
+
+fn Copier.copy_selected(edit self, input: Input, piece: Checked, drops: [Entry]) {
+  match @selection {
+    :survivors => @copy_past(input, piece, drops)
+    :drops => @copy_drops(input, piece, drops)
+  }
+
+  @reached = piece.end
 }
 
 fn Copier.copy_past(edit self, input: Input, piece: Checked, drops: [Entry]) {
@@ -137,6 +153,25 @@ fn Copier.copy_past(edit self, input: Input, piece: Checked, drops: [Entry]) {
   }
 
   if position < piece.end { @blocks.add(bytes[position - piece.start..]) }
+  @position = max(position, piece.end)
+}
+
+// A drop that runs past its piece is copied a piece at a time, so it needn't fit in memory.
+fn Copier.copy_drops(edit self, input: Input, piece: Checked, drops: [Entry]) {
+  bytes = piece.bytes()
+  var position = @position
+  @blocks.add(bytes[@reached - piece.start..min(position, piece.end) - piece.start])
+  for index, drop in drops {
+    if drops.get(index + prefetch_distance) is some(soon) {
+      for at in 0..prefetch_size by cache_line { bytes.prefetch(soon.position - piece.start + at) }
+    }
+
+    if drop.position < position { fail input.changed_error() }
+    position = drop.position + drop.value
+    @blocks.add(bytes[drop.position - piece.start..min(position, piece.end) - piece.start])
+    @drops = proof_only(@drops + [drop])
+  }
+
   @position = max(position, piece.end)
 }
 

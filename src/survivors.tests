@@ -6,8 +6,8 @@ import ./output { Outbox }
 with Outbox = roomy_outbox(), Fs, Disk, FileInfo, FileControl = FakeDisk.new()
 
 // Each drop is a position and a size. The input is given in pieces of its chunk size.
-fn copied(input: Input, drops: [(Size, Size)]) -> Text {
-  var copier = Copier(3)
+fn copied(input: Input, drops: [(Size, Size)], selection: Selection = :survivors) -> Text {
+  var copier = Copier(selection, 3)
   for start in 0..input.size by input.chunk_size {
     end = min(start + input.chunk_size, input.size)
     suspects = extents_of(drops).filter(drop => start <= drop.position < end)
@@ -27,8 +27,17 @@ test "everything but the drops is copied, in order" {
   expect copied(input, [(2, 3), (9, 2)]) == "a\nccc\n"
 }
 
+test "just the drops are listed, in order, however many pieces they cross" {
+  input = input_of("a\nbb\nccc\nd", each(1..12))
+  expect copied(input, [], :drops) == ""
+  expect copied(input, [(2, 3)], :drops) == "bb\n"
+  expect copied(input, [(2, 3), (5, 4)], :drops) == "bb\nccc\n"
+  expect copied(input, [(2, 3), (9, 2)], :drops) == "bb\nd"
+}
+
 test "drops that overlap mean that the file changed" {
-  expect copied(input_of("a\nbb\nccc\n", 4), [(2, 4), (5, 4)]) fails io.Error {
+  input = input_of("a\nbb\nccc\n", 4)
+  expect copied(input, [(2, 4), (5, 4)], each(Selection.all)) fails io.Error {
     reason: :changed,
     ..,
   }
