@@ -9,6 +9,7 @@ import ./input { Input, UnclosedQuote }
 import ./output { Destination, Outbox }
 import ./passes { Summary }
 import ./plan { Budget, Plan, checkpoint_bits, chunk_size, memory_per_core }
+import ./survivors { Selection }
 
 // All of the output comes from the function whose claims say what it is.
 claim never uses output.send except [passes.keep_first]
@@ -21,6 +22,7 @@ const closed_pipe_code: u8 = 141
 data Options {
   file: cli.File,         // a regular file, since it's read more than once
   out: cli.File?,         // save the result there, all or nothing. It may be FILE itself
+  dropped: Bool,          // list the records that would be dropped, in place of the result
   zero_terminated: Bool,  // records end with NUL, and not with a newline
   csv: Bool,              // records are CSV rows, whose quoted fields may have line breaks
   // what separates CSV fields, in place of a comma: a character, or tab
@@ -122,6 +124,7 @@ fn run(options: Options) -> Summary {
     file
   }
 
+  selection: Selection = if options.dropped { :drops } else { :survivors }
   temp_folder = options.temp_dir?.path() else io.temp_folder()
 
   // With a known seed, a file could be crafted to crowd one part of a hash table.
@@ -130,7 +133,7 @@ fn run(options: Options) -> Summary {
     output.write(
       destination,
       plan.sync_every,
-      () => passes.keep_first(input, :survivors, temp_folder, plan, seed),
+      () => passes.keep_first(input, selection, temp_folder, plan, seed),
     )
   }
 }

@@ -7,7 +7,7 @@ import server/scenarios {
   CommandResult, check_all_or_nothing, check_concurrent, main_host, read_file, run_command,
   start_command, write_file,
 }
-import ./helpers { plain_keep_first }
+import ./helpers { plain_keep_first, plain_lines, plain_repeats }
 
 fn with_tool(scene: fn()) {
   scenarios.run(main, autostart: false, files: [("in", "b\na\nb\nc\na\n"), ("out", "old")], scene)
@@ -69,7 +69,11 @@ test "a failure says what's wrong, and leaves the output alone" with scenarios {
 
 test "whatever fails, the output is the old file or the whole result" with scenarios {
   set_time_limit(120s)
-  with_tool(() => check_all_or_nothing(each("in -o out", "in -o in", "--csv in -o in")))
+  with_tool(
+    () => check_all_or_nothing(
+      each("in -o out", "in -o in", "--csv in -o in", "--dropped in -o out")
+    )
+  )
 }
 
 test "two runs at once act as if one ran after the other" with scenarios {
@@ -246,4 +250,61 @@ test "a wrong delimiter, or options that don't go together, are a wrong command 
 fn expect_wrong_line(arguments: Str, message: Str) {
   result = run_command(arguments)
   expect result.exit_code == 2 and result.stdout == "" and result.stderr.contains(message)
+}
+
+test "--dropped lists every copy but the first, with its own bytes" with scenarios {
+  with_tool(() => {
+    expect_output("--dropped in", "a\r\n\na\n\nb\na\r\nb", "\na\r\nb")
+    expect_output("--dropped in", "a\nb\nab", "")
+    expect_output("--dropped in", "", "")
+    expect_output("--dropped -z in", "a\nb\0a\0b\0a\nb\0a\0c", "a\nb\0a\0")
+    expect_output(
+      "--dropped --csv -d ';' in",
+      "id;note\n1;\"a\nthanks\"\n2;\"b\nid;note\nthanks\"\nid;note\n1;\"a\nthanks\"\n3;c\n",
+      "id;note\n1;\"a\nthanks\"\n",
+    )
+  })
+}
+
+test "the list of any bytes matches the plain version" (bytes: List<u8>, is_zero: Bool)
+    with scenarios {
+  set_time_limit(120s)
+  contents = concat([bytes, "\n\0", bytes, "\0\n", bytes])
+  (option, terminator) = if is_zero { ("-z", u8(0)) } else { ("", u8('\n')) }
+  with_tool(() => {
+    write_file("in", contents)
+    expect run_command("--dropped {option} in -o out") == CommandResult {}
+    expect scenarios.read_file_bytes("out")
+      == plain_repeats(plain_lines(contents, terminator), terminator)
+  })
+}
+
+test "--dropped has the counts of an ordinary run" with scenarios {
+  with_tool(() => {
+    write_file("in", "pear\nfig\nplum\nfig\npear\nkiwi\nfig\n")
+    stderr = "records: 7\ndropped: 3\ncollisions: 0\ntemporary bytes: 0\n"
+    expect run_command("--dropped --stats in")
+      == CommandResult { stdout: "fig\npear\nfig\n", stderr }
+    expect run_command("--stats in") == CommandResult { stdout: "pear\nfig\nplum\nkiwi\n", stderr }
+  })
+}
+
+test "the list can be saved, even if it's empty" with scenarios {
+  with_tool(() => {
+    out = each("out", "new")
+    (contents, list) = each(("fig\npear\npear\nplum\nfig\n", "pear\nfig\n"), ("fig\n", ""))
+    expect_output("--dropped --out {out} in", contents, "")
+    expect read_file(out) == list and read_file("in") == contents
+  })
+}
+
+test "an unclosed quote is refused before anything is listed" with scenarios {
+  with_tool(() => {
+    write_file("in", "a\na\n1,\"b\n")
+    for out in ["", "-o out"] {
+      expect run_command("--dropped --csv in {out}") == failure("unclosed quote on line 3")
+    }
+
+    expect read_file("out") == "old"
+  })
 }
