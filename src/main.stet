@@ -20,11 +20,11 @@ const closed_pipe_code: u8 = 141
 // Prints each record of FILE once, where it first appears. A record is a line, unless you say
 // otherwise.
 data Options {
-  file: cli.File,         // a regular file, since it's read more than once
-  out: cli.File?,         // save the result there, all or nothing. It may be FILE itself
-  dropped: Bool,          // list the records that would be dropped, in place of the result
+  file: cli.File,  // a regular file, since it's read more than once
+  out: cli.File?,  // save the result there, all or nothing. It may be FILE, without --dropped
+  dropped: Bool,  // list the records that would be dropped, in place of the result
   zero_terminated: Bool,  // records end with NUL, and not with a newline
-  csv: Bool,              // records are CSV rows, whose quoted fields may have line breaks
+  csv: Bool,  // records are CSV rows, whose quoted fields may have line breaks
   // what separates CSV fields, in place of a comma: a character, or tab
   delimiter: DelimiterOption?,
   memory: Memory = Memory { bytes: 256 << 20 },  // about how much memory to use
@@ -77,7 +77,7 @@ DelimiterOption is FromText {
   }
 }
 
-data PrintsIntoInput {}
+data WritesIntoInput {}
 
 fn are_same_file(first: io.Stat?, second: io.Stat?) -> Bool {
   first is some(a) and second is some(b) and a.is_same_file(b)
@@ -91,14 +91,25 @@ fn open(options: Options) -> (Input, Destination) {
   terminator: u8 = if options.zero_terminated { 0 } else { '\n' }
   input = Input.open(options.file.path(), terminator, chunk_size)
   destination = choose_destination(options.out?.path(), old_output, input.opened_as)
+  if options.dropped and is_over_input(destination, input) { fail WritesIntoInput {} }
   (input, destination)
+}
+
+// A list that replaced the input would lose every record that has no repeat. OUT is looked at
+// again, in case a new file took both its name and the input's just before the input was opened.
+fn is_over_input(destination: Destination, input: Input) -> Bool {
+  match destination {
+    :standard_output => false
+    :named(path) => are_same_file(io.stat(path), input.opened_as)
+    :in_place(_, _) => true
+  }
 }
 
 fn choose_destination(out: Path?, old_output: io.Stat?, source: io.Stat) -> Destination {
   // A program can be handed a stream that it may write to, but not look up.
   stdout = io.stat("/dev/stdout") catch io.Error { reason: :denied, .. } { none }
   match out {
-    none if are_same_file(stdout, source) => fail PrintsIntoInput {}
+    none if are_same_file(stdout, source) => fail WritesIntoInput {}
     none => :standard_output
     some(path) if are_same_file(old_output, source) => :in_place(path, source)
     some(_) if are_same_file(old_output, stdout) and stdout?.kind != :file => :standard_output
@@ -148,7 +159,11 @@ fn print_stats(summary: Summary) {
 fn run_and_report(options: Options) -> u8 {
   summary = run(options) catch failure {
     return match failure {
-      PrintsIntoInput(_) =>
+      WritesIntoInput(_) if options.dropped => io.report(
+        1,
+        "keepfirst: the output is the input. With --dropped, it has to be another file",
+      )
+      WritesIntoInput(_) =>
         io.report(1, "keepfirst: standard output is the input. To replace the input, use --out")
       UnclosedQuote(e) => io.report(1, "keepfirst: unclosed quote on line {e.line}")
 

@@ -308,3 +308,31 @@ test "an unclosed quote is refused before anything is listed" with scenarios {
     expect read_file("out") == "old"
   })
 }
+
+test "the list isn't saved over the input, by any name" with scenarios {
+  with_tool(() => {
+    main_host().run_function(() => { expect file_details.make_symlink("in", "link") succeeds })
+    for arguments in ["in -o in", "in -o ./in", "in -o link", "link -o in", "--csv in -o in"] {
+      expect run_command("--dropped {arguments}")
+        == failure("the output is the input. With --dropped, it has to be another file")
+      expect read_file("in") == "b\na\nb\nc\na\n"
+    }
+  })
+}
+
+test "the list isn't saved over a file that takes the input's name, at any moment" with scenarios {
+  with_tool(() => {
+    for operation in 1..=40 {
+      (result, made) = sim.pause_at_file_operation(
+        operation,
+        1m,
+        () => run_command("--dropped in -o in"),
+        _ => main_host().run_function(() => { expect io.save("in", "d\n") succeeds }),
+      )
+
+      if made is none { break }
+      expect operation < 40  // So no operation is left out.
+      expect result.exit_code == 1 and read_file("in") == "d\n"
+    }
+  })
+}

@@ -50,6 +50,16 @@ for source in in long; do
   done
 done
 
+# Nor can the list go there, even by --out.
+cat in > own
+for name in own hard soft; do
+  for redirection in '-o' '>>' '1<>' '-o /dev/stdout >>' '-o /dev/fd/3 3>>'; do
+    expect_exit 1 sh -c "\"\$PROGRAM\" --dropped own $redirection $name"
+    expect_text err 'it has to be another file'
+    cmp in own
+  done
+done
+
 # Such a file says that it's empty, and mustn't be taken at its word.
 if [ -e /proc/version ]; then expect_exit 1 "$PROGRAM" /proc/version; fi
 
