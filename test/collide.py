@@ -18,9 +18,21 @@ def scattered():
     return ((tail + b"\n").join(halves) + tail + b"\n" for tail in halves)
 
 
+def holds(name, chunks):
+    with open(name, "rb") as file:
+        return all(file.read(len(chunk)) == chunk for chunk in chunks) and file.read() == b""
+
+
 def check(second_copy, memory):
     with open("file", "wb") as file:
-        file.writelines(itertools.chain(in_order(), second_copy))
+        file.writelines(itertools.chain(in_order(), second_copy()))
+
+    # A first copy that collides isn't listed.
+    listing = [os.environ["PROGRAM"], "--dropped", "file", "-o", "list", "-m", memory, "-T", "."]
+    subprocess.run(listing, check=True)
+    assert holds("list", second_copy())
+    os.remove("list")
+
     command = [os.environ["PROGRAM"], "file", "-o", "file", "-m", memory, "-T", ".", "--stats"]
 
     # A pair comes as A, B, A, B. The last three all differ from their originals, and the first of
@@ -31,9 +43,8 @@ def check(second_copy, memory):
         stats = dict(line.split(": ") for line in result.stderr.splitlines())
         assert int(stats["collisions"]) >= least_collisions, stats
         assert int(stats["records"]) - int(stats["dropped"]) == len(halves) ** 2, stats
-        with open("file", "rb") as file:
-            assert all(file.read(len(rows)) == rows for rows in in_order()) and file.read() == b""
+        assert holds("file", in_order())
 
 
-check(in_order(), "16M")
-check(scattered(), "256M")
+check(in_order, "16M")
+check(scattered, "256M")

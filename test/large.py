@@ -9,15 +9,25 @@ import subprocess
 rng = random.Random(1)
 
 
-def run(source, target, memory):
+def run(source, target, memory, *options):
     command = [os.environ["PROGRAM"], source, "-o", target, "-m", memory, "-T", ".", "--stats"]
-    result = subprocess.run(command, stderr=subprocess.PIPE, text=True)
+    result = subprocess.run([*command, *options], stderr=subprocess.PIPE, text=True)
     assert result.returncode == 0, result.stderr
     return {name: int(n) for name, n in (line.split(": ") for line in result.stderr.splitlines())}
 
 
-# Compares the output with a dict's keys, checks that a second run removes nothing, and returns the
-# first run's counts.
+def check_list(records, memory, ordinary_stats):
+    firsts = {}
+    repeats = (record for at, record in enumerate(records) if firsts.setdefault(record, at) != at)
+    stats = run("in", "list", memory, "--dropped")
+    assert all(stats[name] == ordinary_stats[name] for name in ["records", "dropped"])
+    assert os.path.getsize("out") + os.path.getsize("list") == os.path.getsize("in")
+    with open("list", "rb") as file:
+        assert file.read() == b"".join(record + b"\n" for record in repeats), "the list is wrong"
+
+
+# Compares the output with a dict's keys, checks the list of the rest and that a second run removes
+# nothing, and returns the first run's counts.
 def check(records, memory="64M"):
     with open("in", "wb") as file:
         file.write(b"\n".join(records) + b"\n")
@@ -29,6 +39,7 @@ def check(records, memory="64M"):
     for name in ["out", "again"]:
         with open(name, "rb") as file:
             assert file.read() == expected, f"{name} is wrong"
+    check_list(records, memory, stats)
     return stats
 
 

@@ -18,10 +18,10 @@ def checksum(chunks):
 
 
 # The budgets are in megabytes. They're only targets, so a run may go a quarter over.
-def check(name, chunks, survivors, budgets, options=()):
+def check(name, chunks, output, budgets, options=()):
     with open("in", "wb") as file:
         file.writelines(chunks)
-    expected = checksum(survivors)
+    expected = checksum(output)
     for budget in budgets:
         command = [os.environ["PROGRAM"], "in", "-o", "out", "-m", f"{budget}M", "-T", "."]
         _, status, usage = os.wait4(subprocess.Popen([*command, *options]).pid, 0)
@@ -73,3 +73,8 @@ check("empty records", [b"\n" * MEGABYTE] * 20, [b"\n"], [16, 64])
 check("huge rows", huge_rows([b"a", b"b", b"a"]), huge_rows([b"a", b"b"]), [16], ["--csv"])
 check("shuffled rows", exports(10**6, 199, [1, 618_033]), rows(10**6, 199), [16, 64], ["--csv"])
 check("empty rows", [b"\n" * MEGABYTE] * 20, [b"\n"], [16, 64], ["--csv"])
+
+# Neither the list nor any record in it is held whole.
+repeats = rows(10**6, 199, 618_033)
+check("shuffled list", exports(10**6, 199, [1, 618_033]), repeats, [64], ["--dropped"])
+check("huge list", huge_records([b"a\n", b"b\n", b"a"]), huge_records([b"a"]), [16], ["--dropped"])

@@ -22,11 +22,13 @@ def row_of(fields, **dialect):
     return text.getvalue().encode()
 
 
-# Compares the output with a dict's keys, on one core and on several, checks that a second run
-# removes nothing, and returns the most temporary space that a run took.
+# Compares the output with a dict's keys, and the list with the rest, on one core and on several,
+# checks that a second run removes nothing, and returns the most temporary space that a run took.
 def check(rows, *options):
     survivors = dict.fromkeys(rows)
     expected = b"".join(survivors)
+    firsts = {}
+    repeats = b"".join(row for at, row in enumerate(rows) if firsts.setdefault(row, at) != at)
     spilled = 0
     for memory in ["16M", "48M", "256M"]:
         result = run(b"".join(rows), "-m", memory, *options)
@@ -36,6 +38,9 @@ def check(rows, *options):
         assert int(stats["records"]) == len(rows)
         assert int(stats["dropped"]) == len(rows) - len(survivors)
         spilled = max(spilled, int(stats["temporary bytes"]))
+        listing = run(b"".join(rows), "--dropped", "-m", memory, *options)
+        assert listing.returncode == 0, listing.stderr
+        assert listing.stdout == repeats, f"the list is wrong with -m {memory}"
     assert run(expected, *options).stdout == expected
     return spilled
 
@@ -60,7 +65,7 @@ def an_unclosed_quote_is_refused_before_any_output():
     rows = b'1,"a\nb"\n' * 4_000_000
     for rest in [b"", b'2,""\n' * 5_000_000]:
         contents = rows + b'"\n","' + rest
-        for options in [[], ["-o", "new"], ["-o", "in", "-m", "16M"]]:
+        for options in [[], ["--dropped"], ["-o", "new"], ["-o", "in", "-m", "16M"]]:
             result = run(contents, *options)
             assert (result.returncode, result.stdout) == (1, b"")
             assert result.stderr == b"keepfirst: unclosed quote on line 8000002\n"
