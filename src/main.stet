@@ -125,6 +125,10 @@ fn run(options: Options) -> Summary {
     }
   }
 
+  // The list is given just when it's asked for, and is never saved as a run in place would be.
+  claim before passes.keep_first(_, selected, _, _, _) { (selected == :drops) == options.dropped }
+  claim before output.write(to, _, _) { not (options.dropped and to is :in_place(_, _)) }
+
   cores.at_most(options.memory.bytes / memory_per_core)
   (file, destination) = open(options)
   plan = Plan.within_memory(options.memory.bytes, cores.count(), file.size)

@@ -33,7 +33,17 @@ pub fn keep_first(
   // their bytes. That holds whatever the fingerprints are, and whatever the temporary file gives
   // back.
   claim every contents: List<u8> {
-    if succeeds and input.holds(contents) { result.transcript.only_drops_repeats(input, contents) }
+    if succeeds and input.holds(contents) and selection == :survivors {
+      result.transcript.only_drops_repeats(input, contents)
+    }
+  }
+
+  // In the same way, a record is listed only if an earlier one is identical, and then just once,
+  // whole and in its order.
+  claim every contents: List<u8> {
+    if succeeds and input.holds(contents) and selection == :drops {
+      result.transcript.only_lists_repeats(input, contents)
+    }
   }
 
   // Nothing goes to the output but what's in the transcript, and only the temporary file is
@@ -86,6 +96,7 @@ fn check_and_copy(
 ) -> Copier {
   claim Copier.new.calls.size <= 1
   claim never uses files except [files.read]
+  claim if succeeds { result.selection == selection }
   claim every contents: List<u8> {
     if succeeds and input.holds(contents) { result.is_sound(input, contents) }
   }
@@ -93,6 +104,7 @@ fn check_and_copy(
   var schedule = Schedule(Spans(found), plan.layout)
   var progress = Progress { copier: Copier(selection, plan.output_block_size) }
   loop {
+    invariant progress.copier.selection == selection
     invariant every contents: List<u8> {
       if input.holds(contents) { progress.is_sound(input, contents) }
     }
@@ -113,6 +125,7 @@ fn run_to_pause(
   take progress: Progress,
   layout: Layout,
 ) -> (Progress, Schedule) {
+  claim if succeeds { result.0.copier.selection == progress.copier.selection }
   claim every contents: List<u8> {
     if succeeds and input.holds(contents) and progress.is_sound(input, contents) {
       result.0.is_sound(input, contents)

@@ -18,13 +18,23 @@ pub spec data Transcript { drops: List<Entry>, output: List<u8> }
 
 // Whether the output is all of the file, in order, less whole records that repeat earlier ones.
 pub spec fn Transcript.only_drops_repeats(self, input: Input, contents: [u8]) -> Bool {
-  @is_sound_to(input, contents, contents.size + 1)
+  @output == kept(contents, @drops, contents.size + 1)
+    and rise_to(@drops, contents.size + 1)
+    and can_drop(input, contents, @drops)
 }
 
-spec fn Transcript.is_sound_to(self, input: Input, contents: [u8], end: Int) -> Bool {
-  @output == kept(contents, @drops, end)
-    and rise_to(@drops, end)
+// Whether the output is nothing but whole records that repeat earlier ones, in the file's order.
+pub spec fn Transcript.only_lists_repeats(self, input: Input, contents: [u8]) -> Bool {
+  @output == listed(contents, @drops, contents.size + 1)
+    and rise_to(@drops, contents.size + 1)
     and can_drop(input, contents, @drops)
+}
+
+pub spec fn Transcript.is_sound(self, input: Input, selection: Selection, contents: [u8]) -> Bool {
+  match selection {
+    :survivors => @only_drops_repeats(input, contents)
+    :drops => @only_lists_repeats(input, contents)
+  }
 }
 
 // The bytes before `end` that are between the drops.
@@ -32,6 +42,25 @@ spec fn kept(contents: [u8], drops: [Entry], end: Int) -> [u8] {
   last = drops.last() else return between(contents, 0, end)
   kept(contents, drops[..drops.size - 1], last.position)
     + between(contents, last.position + last.value, end)
+}
+
+// The bytes before `end` that are in the drops, if none starts after it.
+spec fn listed(contents: [u8], drops: [Entry], end: Int) -> [u8] {
+  last = drops.last() else return []
+  listed(contents, drops[..drops.size - 1], last.position)
+    + between(contents, last.position, min(last.position + last.value, end))
+}
+
+// With the same drops, the ordinary result and the list add up to the file.
+pub proof fn sizes_add_up(contents: [u8], drops: [Entry], end: Size) {
+  require rise_to(drops, end)
+  decreases drops.size
+  claim kept(contents, drops, end).size + listed(contents, drops, end).size
+    == min(end, contents.size)
+
+  if drops.last() is some(last) {
+    sizes_add_up(contents, drops[..drops.size - 1], last.position)
+  }
 }
 
 // The last record can end just past the file, if it has no terminator.
@@ -54,7 +83,7 @@ spec fn can_drop(input: Input, contents: [u8], drops: [Entry]) -> Bool {
 
 // Takes the pieces in position order, so that their drops make one rising stream.
 pub type Copier {
-  selection: Selection,
+  pub readonly selection: Selection,
   position: Size = 0,  // each byte before this is known to survive or to be dropped
   reached: Size = 0,   // where the last piece ended. A drop can take `position` past that
   pub readonly dropped: Int = 0,
@@ -66,7 +95,18 @@ pub type Copier {
 pub spec fn Copier.is_sound(self, input: Input, contents: [u8]) -> Bool {
   opaque
 
-  Transcript { drops: @drops, output: @blocks.added() }.is_sound_to(input, contents, @position)
+  rise_to(@drops, @position) and can_drop(input, contents, @drops) and match @selection {
+    :survivors => @blocks.added() == kept(contents, @drops, @position)
+    :drops => @blocks.added() == listed(contents, @drops, @reached)
+      and is_listed_to(@drops, @reached, @position)
+  }
+}
+
+// Whether all that's left to list of the drops is the end of the last, from `reached` to
+// `position`.
+spec fn is_listed_to(drops: [Entry], reached: Int, position: Int) -> Bool {
+  last = drops.last() else return position == reached
+  last.position <= reached and position == max(last.position + last.value, reached)
 }
 
 pub fn Copier.new(selection: Selection, block_size: ChunkSize) -> Copier {
@@ -99,7 +139,7 @@ pub fn Copier.finish(take self, input: Input) -> ProofOnly<Transcript> {
   require input.size <= @position <= input.size + 1, @reached == input.size
   claim every contents: List<u8> {
     if succeeds and contents.size == input.size and @is_sound(input, contents) {
-      result.only_drops_repeats(input, contents)
+      result.is_sound(input, @selection, contents)
     }
   }
 
@@ -112,11 +152,10 @@ fn Copier.copy_selected(edit self, input: Input, piece: Checked, drops: [Entry])
     :survivors => @copy_past(input, piece, drops)
     :drops => @copy_drops(input, piece, drops)
   }
-
-  @reached = piece.end
 }
 
 fn Copier.copy_past(edit self, input: Input, piece: Checked, drops: [Entry]) {
+  proved require @selection == :survivors
   claim if succeeds { @drops == old @drops + drops }
   claim every contents: List<u8> {
     if succeeds
@@ -153,15 +192,38 @@ fn Copier.copy_past(edit self, input: Input, piece: Checked, drops: [Entry]) {
   }
 
   if position < piece.end { @blocks.add(bytes[position - piece.start..]) }
-  @position = max(position, piece.end)
+  (@position, @reached) = (max(position, piece.end), piece.end)
 }
 
 // A drop that runs past its piece is copied a piece at a time, so it needn't fit in memory.
 fn Copier.copy_drops(edit self, input: Input, piece: Checked, drops: [Entry]) {
+  proved require @selection == :drops
+  claim if succeeds { @drops == old @drops + drops }
+  claim every contents: List<u8> {
+    if succeeds
+        and (old self).is_sound(input, contents)
+        and contents.size == input.size
+        and piece.window.shows_part(input, contents, piece.start, piece.end)
+        and can_drop(input, contents, drops) {
+      @is_sound(input, contents)
+    }
+  }
+
   bytes = piece.bytes()
   var position = @position
   @blocks.add(bytes[@reached - piece.start..min(position, piece.end) - piece.start])
   for index, drop in drops {
+    invariant @drops == old @drops + drops[..index]
+    invariant every contents: List<u8> {
+      if (old self).is_sound(input, contents)
+          and contents.size == input.size
+          and piece.window.shows_part(input, contents, piece.start, piece.end) {
+        @blocks.added() == listed(contents, @drops, piece.end)
+          and rise_to(@drops, position)
+          and is_listed_to(@drops, piece.end, max(position, piece.end))
+      }
+    }
+
     if drops.get(index + prefetch_distance) is some(soon) {
       for at in 0..prefetch_size by cache_line { bytes.prefetch(soon.position - piece.start + at) }
     }
@@ -172,7 +234,7 @@ fn Copier.copy_drops(edit self, input: Input, piece: Checked, drops: [Entry]) {
     @drops = proof_only(@drops + [drop])
   }
 
-  @position = max(position, piece.end)
+  (@position, @reached) = (max(position, piece.end), piece.end)
 }
 
 // Gathers the output into whole blocks, since the system writes fastest at round offsets. It's
