@@ -195,6 +195,8 @@ pub simd fn Originals.sift_block(
 
     if used == limit and is_new {
       rejected.push(Entry { position, value })
+
+      // The table lacks this key, so it still fits its history once the entry is turned away.
       proof rejecting_fits(now, buckets, given[index])
       spec now = now.with_rejected(given[index])
       continue

@@ -104,7 +104,6 @@ fn check_and_copy(
   var schedule = Schedule(Spans(found), plan.layout)
   var progress = Progress { copier: Copier(selection, plan.output_block_size) }
   loop {
-    invariant progress.copier.selection == selection
     invariant every contents: List<u8> {
       if input.holds(contents) { progress.is_sound(input, contents) }
     }

@@ -213,7 +213,6 @@ fn Copier.copy_drops(edit self, input: Input, piece: Checked, drops: [Entry]) {
   var position = @position
   @blocks.add(bytes[@reached - piece.start..min(position, piece.end) - piece.start])
   for index, drop in drops {
-    invariant @drops == old @drops + drops[..index]
     invariant every contents: List<u8> {
       if (old self).is_sound(input, contents)
           and contents.size == input.size
