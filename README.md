@@ -71,39 +71,38 @@ The `--csv` lines were measured later, on other files of the same kind. Side by 
 `--dropped` does the same work, apart from what it writes. On 3 GB files like these, whose lists are over 2 GB, it takes 1.1 to 1.2 times as long as an ordinary run if the output is discarded, and 1.2 to 1.5 times if it's saved.
 
 ## What's proved
-The proofs are of the code that main runs, for any input, options and seed. They're about runs that succeed, on a file that doesn't change while it's read. They take std's word that work which is spread over cores has a plain loop's result. src/records.stet defines a record and a repeat for them. With `--csv` a record is a row, as `Format.step` in formats.stet defines it a byte at a time, so a line inside a quoted field never counts as a repeat or as an original.
+It's proved that only repeats are dropped or listed. That no repeat is missed is only tested.
 
-**A record is dropped only if an earlier one has the same bytes, and the rest keep their order and their bytes** (`keep_first` in passes.stet). Without `--dropped`, what's handed to the writer is the whole file, less some whole records, each of which is identical to a whole record before it.
-- That covers a piece that's checked alone, a batch, a record that runs past its piece, and a collision. No suspect is dropped without being compared, or by being compared with itself.
-- It holds whatever the fingerprints are, and whatever the temporary file gives back. That's because each run checks, from the input's own bytes, that a suspect and its original both start records, and that the original comes first. If one doesn't, the run fails.
-- The proof stops at `BlockSender.flush`, which is the only code that sends output, and notes for the proof what it sends. Writing those bytes is only tested.
+The proofs are of the code that main runs, for any input and options. They're about runs that succeed, on a file that doesn't change while it's read. They end where the output is handed over to be written (`BlockSender.flush`), so printing and saving it are only tested. They rely on Stet's library to give the same result on several cores as on one.
 
-**With `--dropped`, a record is listed only if an earlier one has the same bytes** (`keep_first` too). What's handed to the writer is some of the file's records, each whole, at most once and in the file's order, and nothing else. It holds in the same cases, and stops at the same place. If an ordinary run drops just those records, the two outputs' sizes add up to the file's (`sizes_add_up` in survivors.stet). That it does, and that no repeat is missing from the list, is only tested.
+**A record is dropped only if an earlier one has the same bytes, and the rest keep their order and their bytes** (`keep_first` in passes.stet). The result is the whole file, less some whole records, each of which repeats a whole record before it.
 
-**Every repeat becomes a suspect** (`find_suspects` in passes.stet), provided that the temporary file gives back each block as it was stored. On the same condition:
-- Each record gets one entry, with a fingerprint that depends only on its bytes and the seed, wherever the segments and the reads divide it.
-- A run gives back just the entries that were pushed, in order, and a merge loses none and makes none up.
-- Each repeated fingerprint is paired with an earlier record that has it, however the hash table grows or overflows.
+**With `--dropped`, a record is listed only if an earlier one has the same bytes** (`keep_first` too). The list has nothing but such records, in the file's order, and no copy is listed twice or in part.
 
-That proof stops at the suspects. Beyond it, these steps are proved one at a time: merging the suspects into pieces loses none, a piece marks each of its own (if no two share a position), the copy leaves out all that are marked, or with `--dropped` lists them, unless the check reported a mismatch in the piece, and in a mismatch, a suspect that's identical to its original still counts as a repeat.
+Both hold even if fingerprints collide, or the temporary file gives back wrong bytes. That's because each run compares the input's own bytes, and checks that both positions start records and that the original comes first. If they don't, the run fails.
+
+src/records.stet defines a record and a repeat for the proofs. With `--csv` a record is a row, by the byte-by-byte rule of `Format.step` in formats.stet, so a line inside a quoted field never counts as a record.
+
+**Every repeat becomes a suspect** (`find_suspects` in passes.stet), provided that the temporary file gives back what was stored. That covers the first two passes. Some steps of the last two have proofs of their own, but it isn't proved that every suspect is then checked, or that every repeat is dropped or listed.
 
 Also proved:
-- The checkpoints, and the code that follows quotes 64 bytes at a time, agree with that byte-by-byte rule, however the cores and the reads divide the file.
-- By that rule, no row ends inside a quoted note whose quotes are doubled, whatever else it says.
-- With `--csv`, a file that ends inside a quoted field never reaches the code that sends output, and no other file is said to have an unclosed quote.
-- The list is chosen just when `--dropped` is given, and is never saved as a run in place. Noticing that OUT is the input is only tested.
-- The passes write to no file but the temporary one, whose allocator never hands out a block that's in use.
-- The last check of a run in place comes after a sync, and passes only if the name leads to the same file, with the same size and time. That every such run makes the check is only tested.
-- For any budget and number of cores, the sizes that are planned for the tables, the pieces, a batch and the checkpoints each fit in the budget. What a run really takes is only tested.
+- Where CSV rows end doesn't depend on how the cores and the reads divide the file.
+- No row ends inside a quoted field whose own quotes are doubled, whatever else it says.
+- A file that's read as CSV and ends inside a quoted field gives no output, and no other file is said to have an unclosed quote.
+- The list takes the result's place just when `--dropped` is given, and isn't saved if OUT is found to be the input. Finding that out is only tested.
+- A result and a list that are made from the same drops add up to the file's size (`sizes_add_up` in survivors.stet). That two runs find the same drops is only tested.
+- The passes write to no file but the temporary one, and are never given a block of it that's still in use.
+- The last check before `--out` replaces the input comes after the result is on the disk, and passes only if the name still leads to the same file, with the same size and time. That every such run makes the check is only tested.
+- The sizes that are planned for the tables, the pieces, a batch and the checkpoints each fit in `--memory`. Their total, and what a run really takes, are only tested.
 
 ## What's only tested
-- **That every repeat is dropped in the end, so that a second run removes nothing.** What isn't proved of it is that the steps above join up, that blocks read back from the temporary file, and that a record which differs from its original is still dropped if it repeats some other record. A slip there could leave a repeat in, but couldn't lose a record.
-- **That a run succeeds.** For both of these, the whole is compared with a plain version, with fingerprints as short as 0 bits, and is run again on its own output. test/large.py and test/rows.py do that with the built program, and test/collide.py does it on so many records that their real fingerprints collide.
-- **That every repeat is listed, so that each record is in either the ordinary result or the list.** The list is compared with a plain version in the same ways, and its size and counts with an ordinary run's.
+- **That every repeat is dropped, so that a second run removes nothing.** A slip there could leave a repeat in, but couldn't lose a record.
+- **That the list shows all that an ordinary run would drop, and nothing that it would keep.** A slip there could leave a repeat off the list, or in the result, but couldn't list a first copy.
+- **That a run succeeds.** For these three, the result and the list are compared with a plain version, with fingerprints as short as 0 bits. The list's size and counts are compared with an ordinary run's, and the program is run again on its own result. test/large.py and test/rows.py do that with the built program, and test/collide.py uses so many records that their real fingerprints collide.
 - **Memory.** test/memory.py holds the built program to a quarter over `--memory`, on files of up to 400 MB, records and quoted fields of five times the budget, and millions of short or empty ones.
 - That the byte-by-byte rule gives the rows that are described above. It's compared with a plain version that reads a field at a time, and with rows that Python's csv module writes.
 - The line number of an unclosed quote, and that `--out` is then left alone.
-- That the options choose the right terminator, delimiter and output, and that a signal ends a run.
+- That `--csv`, `-z`, `--delimiter` and `--out` choose the right kind of record and the right output, and that a signal ends a run.
 - That similar records seldom collide.
 - The temporary space, the counts of `--stats`, and a kill, a power cut or a failing disk during a save.
 
