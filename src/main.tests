@@ -336,3 +336,44 @@ test "the list isn't saved over a file that takes the input's name, at any momen
     }
   })
 }
+
+const utf16_message =
+  "the input is UTF-16. Convert it to UTF-8 first, as with iconv -f UTF-16 -t UTF-8"
+
+// Each of the text's characters has to fit in one unit.
+fn utf16(text: Str, is_big_endian: Bool) -> List<u8> {
+  var bytes = List<u8>()
+  for char in "\u{feff}{text}".chars {
+    if is_big_endian { bytes.put_be16(u16(Int(char))) } else { bytes.put_le16(u16(Int(char))) }
+  }
+
+  bytes
+}
+
+test "UTF-16 is refused, even ahead of an unclosed quote, and nothing is written" with scenarios {
+  with_tool(() => {
+    // 上 has a newline's byte in it. If it's big-endian, a ∀ after that opens a quoted field.
+    contents = utf16(each("A上海\nB上海\nC\n", "", "a上∀"), each(false, true))
+    write_file("in", contents)
+    for options in ["", "--csv", "--dropped", "--csv --dropped --stats"] {
+      for out in ["", "-o out", "-o new", "-o in"] {
+        expect run_command("{options} in {out}") == failure(utf16_message)
+      }
+    }
+
+    expect scenarios.read_file_bytes("in") == contents
+    expect read_file("out") == "old" and read_file("new") is none
+  })
+}
+
+test "UTF-8's mark, and UTF-16 that has no mark, are ordinary bytes" with scenarios {
+  with_tool(() => {
+    expect_output(
+      "in",
+      "\u{feff}id\nA上海\nB上海\nid\nA上海\n\u{feff}id\nC\n",
+      "\u{feff}id\nA上海\nB上海\nid\nC\n",
+    )
+    expect_output("--csv in", "ÿþ,1\nþÿ,2\nÿþ,1\n", "ÿþ,1\nþÿ,2\n")
+    expect_output("in", "a\0\n\0b\0\n\0b\0\n\0", "a\0\n\0b\0\n\0")
+  })
+}
