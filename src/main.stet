@@ -125,6 +125,16 @@ fn run(options: Options) -> Summary {
     }
   }
 
+  // In UTF-16 a newline's byte can be half of a character, so part of a line would pass for a
+  // record.
+  claim before passes.keep_first(input, _, _, _, _) {
+    every contents: List<u8> {
+      if input.reads_as(contents) and contents is [0xff, 0xfe, ..] | [0xfe, 0xff, ..] {
+        options.zero_terminated
+      }
+    }
+  }
+
   // The list is given just when it's asked for, and is never saved as a run in place would be.
   claim before passes.keep_first(_, selected, _, _, _) { (selected == :drops) == options.dropped }
   claim before output.write(to, _, _) { not (options.dropped and to is :in_place(_, _)) }

@@ -22,6 +22,16 @@ fn failure(message: Str) -> CommandResult {
   CommandResult { exit_code: 1, stderr: "keepfirst: {message}\n" }
 }
 
+// The run has to save `expected` in out, unless its input starts as UTF-16 does.
+fn expect_saved(arguments: Str, contents: [u8], expected: [u8]) {
+  if contents.be16(0) is some(0xfffe | 0xfeff) and not arguments.contains("-z") {
+    expect run_command(arguments) == failure(utf16_message) and read_file("out") == "old"
+  } else {
+    expect run_command(arguments) == CommandResult {}
+    expect scenarios.read_file_bytes("out") == expected
+  }
+}
+
 test "each line comes out once, where it first appears" with scenarios {
   with_tool(() => {
     expect_output("in", "b\na\nb\nc\na\n", "b\na\nc\n")
@@ -39,9 +49,8 @@ test "any bytes match the plain version" (bytes: List<u8>, is_zero: Bool) with s
   contents = concat([bytes, "\n\0", bytes, "\0\n", bytes])
   with_tool(() => {
     write_file("in", contents)
-    expect run_command(if is_zero { "in -z -o out" } else { "in -o out" }) == CommandResult {}
-    expect scenarios.read_file_bytes("out")
-      == plain_keep_first(contents, if is_zero { 0 } else { '\n' })
+    expected = plain_keep_first(contents, if is_zero { 0 } else { '\n' })
+    expect_saved(if is_zero { "in -z -o out" } else { "in -o out" }, contents, expected)
   })
 }
 
@@ -273,9 +282,8 @@ test "the list of any bytes matches the plain version" (bytes: List<u8>, is_zero
   (option, terminator) = if is_zero { ("-z", u8(0)) } else { ("", u8('\n')) }
   with_tool(() => {
     write_file("in", contents)
-    expect run_command("--dropped {option} in -o out") == CommandResult {}
-    expect scenarios.read_file_bytes("out")
-      == plain_repeats(plain_lines(contents, terminator), terminator)
+    expected = plain_repeats(plain_lines(contents, terminator), terminator)
+    expect_saved("--dropped {option} in -o out", contents, expected)
   })
 }
 
@@ -375,5 +383,20 @@ test "UTF-8's mark, and UTF-16 that has no mark, are ordinary bytes" with scenar
     )
     expect_output("--csv in", "ÿþ,1\nþÿ,2\nÿþ,1\n", "ÿþ,1\nþÿ,2\n")
     expect_output("in", "a\0\n\0b\0\n\0b\0\n\0", "a\0\n\0b\0\n\0")
+  })
+}
+
+test "only UTF-16's whole mark is refused, at the very start, and not with -z" with scenarios {
+  set_time_limit(120s)
+  with_tool(() => {
+    bytes: List<u8> = [0xff, 0xfe, '\n', 0]
+    start = List.filled_by(each(1, 2), _ => bytes[each(0..4)])
+    marks: List<u8> = ['\n', 0xff, 0xfe, 0, 0xfe, 0xff]
+    (option, terminator) = each(("", u8('\n')), ("--csv", u8('\n')), ("-z", u8(0)))
+    for contents in [start, concat([start, marks, marks, marks])] {
+      write_file("in", contents)
+      write_file("out", "old")
+      expect_saved("{option} in -o out", contents, plain_keep_first(contents, terminator))
+    }
   })
 }
