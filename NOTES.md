@@ -11,14 +11,16 @@
 5. Neither the file nor any one record has to fit in memory, and the answer never depends on the memory or the number of cores.
 6. A run that fails says so, and never leaves half a result in the file that `--out` names.
 7. Each record of the file is either in the ordinary result or in the list that `--dropped` gives, and never in both, so their sizes add up to the file's.
+8. Without `-z`, a file that starts with UTF-16's mark gives no output, and no file is changed.
 
 ## Other rules
 - A record is a line, or with `-z` the bytes up to a NUL, or with `--csv` a row. Its terminator isn't part of it, so a last record with none repeats an earlier one that has one.
 - A row ends at the first newline outside a quoted field. A field is quoted only if its very first byte is `"`, and then any `"` but `""` closes it. Any other quote is ordinary text.
 - The delimiter is a comma, or the one ASCII character or `tab` that `-d` gives. Any other value, a quote, a CR, a newline, `-d` without `--csv`, and `--csv` with `-z` have exit code 2.
 - With `--csv`, a file that ends inside a quoted field is refused with exit code 1, before any output. The message has "unclosed quote" and the line of the field's opening quote.
+- Without `-z`, a file whose first two bytes are FF FE or FE FF is refused with exit code 1. The message has "UTF-16" and says to convert the file to UTF-8. It comes in place of one about an unclosed quote, or about the output being the input.
 - The copy may follow close behind the check, but no byte is copied or dropped until its piece has been checked.
-- Bytes are compared as they are. A CR before a newline, or a byte-order mark, is part of its record, and an empty line is a record like any other.
+- Bytes are compared as they are. A CR before a newline, or a byte-order mark that isn't refused, is part of its record, and an empty line is a record like any other.
 - A last record that has no terminator and survives is copied without one.
 - `--dropped` gives a list in place of the ordinary result: every copy but the first, in the file's order, each with its own bytes and its terminator if it has one. An empty list is a success, and `--out` saves it too. `--stats` counts as in an ordinary run.
 - With `--dropped`, an `--out` that is the input, by any name, is refused with exit code 1, and the input is left as it is.

@@ -23,6 +23,11 @@ Build it with `stet build`, which writes tmp/main.
 
 The input has to be a regular file, and mustn't change during the run. Don't replace a file that another program still has open to write, such as a live log, since what it writes later would be lost. The exit code is 1 if a file can't be read or written, and 2 for a wrong command line.
 
+## UTF-16
+Spreadsheets save "Unicode text" as UTF-16, where a newline's byte can be half of a character. So a file that starts with UTF-16's byte-order mark, FF FE or FE FF, is refused with exit code 1, and nothing is printed or saved. Convert it to UTF-8 first, as with `iconv -f UTF-16 -t UTF-8`. With `-z`, whose records may be binary, it's read like any other file.
+
+**UTF-16 that has no mark, or that starts further into the file, isn't noticed,** and can lose text from rows that aren't repeats.
+
 ## Seeing what would be dropped
     $ tmp/main --dropped tmp/fruit
     pear
@@ -35,7 +40,7 @@ The list has every copy but the first, in the file's order, so a record with thr
 ## CSV
 Use `--csv` if rows can have line breaks inside them. Without it, each line is a record, and can be dropped by itself.
 
-A row ends at the first newline outside a quoted field. A field is quoted only if its very first byte is `"`, and then any `"` but `""` closes it. Other quotes are ordinary text, as in `5" disk`, and so are backslashes, CRs and byte-order marks. So a field that starts with a byte-order mark isn't quoted, even if a quote comes next. Rows are compared byte for byte, so `a` and `"a"` differ, and a header is a row like any other.
+A row ends at the first newline outside a quoted field. A field is quoted only if its very first byte is `"`, and then any `"` but `""` closes it. Other quotes are ordinary text, as in `5" disk`, and so are backslashes, CRs and UTF-8's byte-order mark. So a field that starts with a byte-order mark isn't quoted, even if a quote comes next. Rows are compared byte for byte, so `a` and `"a"` differ, and a header is a row like any other.
 
 A file that ends inside a quoted field is refused with exit code 1, and nothing is printed or saved. The message gives the line of the opening quote, as in `unclosed quote on line 4`.
 
@@ -89,6 +94,7 @@ Also proved:
 - Where CSV rows end doesn't depend on how the cores and the reads divide the file.
 - No row ends inside a quoted field whose own quotes are doubled, whatever else it says.
 - A file that's read as CSV and ends inside a quoted field gives no output, and no other file is said to have an unclosed quote.
+- Without `-z`, none of a file that starts with UTF-16's mark is printed or saved. The message, that `--out` is left alone, and that no other file is refused as UTF-16 are only tested.
 - The list takes the result's place just when `--dropped` is given, and isn't saved if OUT is found to be the input. Finding that out is only tested.
 - A result and a list that are made from the same drops add up to the file's size (`sizes_add_up` in survivors.stet). That two runs find the same drops is only tested.
 - The passes write to no file but the temporary one, and are never given a block of it that's still in use.

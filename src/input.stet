@@ -35,6 +35,15 @@ pub fn Input.terminator(self) -> u8 { @format.terminator() }
 
 pub fn Input.changed_error(self) -> io.Error { @file.error(:changed) }
 
+// Whether the file starts with UTF-16's byte-order mark, in either order.
+pub fn Input.has_utf16_mark(self) -> Bool {
+  claim every contents: List<u8> {
+    if succeeds and @reads_as(contents) { result == (contents.be16(0) is some(0xfffe | 0xfeff)) }
+  }
+
+  @file.read_exact(0, 2) is some([0xff, 0xfe] | [0xfe, 0xff])
+}
+
 // Each pass relies on what the earlier ones saw, so a result only counts if this succeeds after it.
 pub fn Input.check_unchanged(self) {
   now = @file.stat()

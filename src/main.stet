@@ -78,6 +78,7 @@ DelimiterOption is FromText {
 }
 
 data WritesIntoInput {}
+data IsUtf16 {}
 
 fn are_same_file(first: io.Stat?, second: io.Stat?) -> Bool {
   first is some(a) and second is some(b) and a.is_same_file(b)
@@ -90,6 +91,7 @@ fn open(options: Options) -> (Input, Destination) {
   old_output = if options.out is some(out) { io.stat(out.path()) } else { none }
   terminator: u8 = if options.zero_terminated { 0 } else { '\n' }
   input = Input.open(options.file.path(), terminator, chunk_size)
+  if not options.zero_terminated and input.has_utf16_mark() { fail IsUtf16 {} }
   destination = choose_destination(options.out?.path(), old_output, input.opened_as)
   if options.dropped and is_over_input(destination, input) { fail WritesIntoInput {} }
   (input, destination)
@@ -179,6 +181,8 @@ fn run_and_report(options: Options) -> u8 {
       )
       WritesIntoInput(_) =>
         io.report(1, "keepfirst: standard output is the input. To replace the input, use --out")
+      IsUtf16(_) =>
+        io.report(1, "keepfirst: the input is UTF-16. Convert it to UTF-8 first, as iconv does")
       UnclosedQuote(e) => io.report(1, "keepfirst: unclosed quote on line {e.line}")
 
       // Neither Ctrl-C nor `| head` needs a message.

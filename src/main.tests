@@ -345,8 +345,7 @@ test "the list isn't saved over a file that takes the input's name, at any momen
   })
 }
 
-const utf16_message =
-  "the input is UTF-16. Convert it to UTF-8 first, as with iconv -f UTF-16 -t UTF-8"
+const utf16_message = "the input is UTF-16. Convert it to UTF-8 first, as iconv does"
 
 // Each of the text's characters has to fit in one unit.
 fn utf16(text: Str, is_big_endian: Bool) -> List<u8> {
