@@ -35,6 +35,12 @@ mkfifo pipe
 expect_exit 1 "$PROGRAM" pipe
 expect_text err "it's a pipe"
 
+# A link is followed even if it leads out of every temporary folder.
+ln -s /etc data
+"$PROGRAM" /etc/passwd > users
+expect_exit 0 "$PROGRAM" data/passwd -T .
+diff users out
+
 # A stream that leads to the input leaves it as it was, whatever its name and size.
 : > own
 ln own hard
