@@ -56,6 +56,12 @@ for source in in long; do
   done
 done
 
+# That holds even if the temporary folder is the one that /dev/stdout is in.
+cat in > own
+expect_exit 1 sh -c '"$PROGRAM" own -T /dev >> own'
+expect_text err 'standard output is the input'
+cmp in own
+
 # Nor can the list go there, even by --out.
 cat in > own
 for name in own hard soft; do
