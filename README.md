@@ -23,6 +23,8 @@ Build it with `stet build`, which writes tmp/main.
 
 The input has to be a regular file, and mustn't change during the run. Don't replace a file that another program still has open to write, such as a live log, since what it writes later would be lost. The exit code is 1 if a file can't be read or written, and 2 for a wrong command line.
 
+FILE is read wherever its links lead. But anyone can plant a link in /tmp, so an OUT or a temporary folder is refused if it's reached through a link that's under /tmp, $TMPDIR or the `-T` folder, and leads out of it. The message is "access is denied", the exit code is 1, and nothing is changed. Naming the real path works.
+
 ## UTF-16
 Spreadsheets save "Unicode text" as UTF-16, where a newline's byte can be half of a character. So a file that starts with UTF-16's byte-order mark, FF FE or FE FF, is refused with exit code 1, and nothing is printed or saved. Convert it to UTF-8 first, as with `iconv -f UTF-16 -t UTF-8`. With `-z`, whose records may be binary, it's read like any other file.
 
@@ -109,6 +111,7 @@ Also proved:
 - That the byte-by-byte rule gives the rows that are described above. It's compared with a plain version that reads a field at a time, and with rows that Python's csv module writes.
 - The line number of an unclosed quote, and that `--out` is then left alone.
 - That `--csv`, `-z`, `--delimiter` and `--out` choose the right kind of record and the right output, and that a signal ends a run.
+- That FILE is read through any link, that nothing is written through one that may have been planted, and that the input changes only if `--out` names it. test/links.py tries those with the built program.
 - That similar records seldom collide.
 - The temporary space, the counts of `--stats`, and a kill, a power cut or a failing disk during a save.
 

@@ -108,7 +108,8 @@ fn is_over_input(destination: Destination, input: Input) -> Bool {
 }
 
 fn choose_destination(out: Path?, old_output: io.Stat?, source: io.Stat) -> Destination {
-  // A program can be handed a stream that it may write to, but not look up.
+  // The system can hand a program a stream that it may write to, but not look up. The limits in
+  // package.stet mustn't deny this, or the input would pass for another file.
   stdout = io.stat("/dev/stdout") catch io.Error { reason: :denied, .. } { none }
   match out {
     none if are_same_file(stdout, source) => fail WritesIntoInput {}
