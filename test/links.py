@@ -10,6 +10,8 @@ from pathlib import Path
 
 CONTENTS = b"a\nb\na\n"
 ANSWERS = {"": b"a\nb\n", "--dropped": b"a\n"}
+REDIRECTIONS = [">> {}", "1<> {}", "-o /dev/stdout >> {}", "-o /dev/fd/3 3>> {}"]
+REDIRECTIONS += [">> {} 2>&1", "--stats 2<> {}", "-o /dev/stderr 2>> {}", "-o data/f 2>> {}"]
 
 # A link may lead anywhere within /tmp, where scripts are started, so the files have to be elsewhere.
 if not os.access("/var/tmp", os.W_OK):
@@ -51,8 +53,8 @@ def check(in_tmp):
         command = f"{start} {option} {name}"
 
         # No stream is a way to change the input.
-        for redirection in [">>", "1<>", "-o /dev/stdout >>", "-o /dev/fd/3 3>>"]:
-            expect(f"{command} {redirection} ../disk/f", refused)
+        for redirection in REDIRECTIONS:
+            expect(f"{command} {redirection.format('../disk/f')}", refused)
 
         # The input is read wherever its links lead, and an output's real path works. These runs
         # would make a file in the temporary folder, so they leave the system's own folders alone.
