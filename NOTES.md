@@ -27,7 +27,7 @@
 - `--dropped` gives a list in place of the ordinary result: every copy but the first, in the file's order, each with its own bytes and its terminator if it has one. An empty list is a success, and `--out` saves it too. `--stats` counts as in an ordinary run.
 - With `--dropped`, an `--out` that is the input, by any name, is refused with exit code 1, and the input is left as it is.
 - A pipe is refused as the input, since reading it twice would mean spilling all of it.
-- A run whose standard output is the input, as in `keepfirst FILE >> FILE`, is refused with exit code 1.
+- A run whose standard output is the input, as in `keepfirst FILE >> FILE`, is refused with exit code 1. So is one whose standard error is, and with no message, since that would change the input. Neither is noticed if the system won't let the program look up /dev/stdout or /dev/stderr, and a wrong command line is reported before either.
 - If the input changes during a run, the run fails with exit code 1, and anything that it has printed should be discarded. A change that keeps both the size and the modification time isn't noticed.
 - If `--out` is the input, by any name, the run also fails if the input is replaced or removed, and leaves it as it is. It looks last when the result is on the disk, so only a change in the instant before the rename is lost. With another output, a run goes on with the file that it opened.
 - A run in place isn't refused because another program has the input open. What that program writes after the run is lost.

@@ -173,7 +173,16 @@ fn print_stats(summary: Summary) {
   io.print_error("temporary bytes: {summary.temporary_bytes}")
 }
 
+// If either can't be looked up, the run goes on, and says what's wrong with the input.
+fn is_standard_error(file: Path) -> Bool {
+  stat = io.stat(file) catch _ { none }
+  stat?.kind == :file and are_same_file(stat, io.stat("/dev/stderr") catch _ { none })
+}
+
 fn run_and_report(options: Options) -> u8 {
+  // Any message would change the input, even one that said so.
+  if is_standard_error(options.file.path()) { return 1 }
+
   summary = run(options) catch failure {
     return match failure {
       WritesIntoInput(_) if options.dropped => io.report(
