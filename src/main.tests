@@ -399,3 +399,19 @@ test "only UTF-16's whole mark is refused, at the very start, and not with -z" w
     }
   })
 }
+
+test "blank lines and doubled rows among shuffled ones are repeats like any others" with scenarios {
+  with_tool(() => {
+    contents = "a\n\nb\n\nc\n\nc\n\na\n\nd\n\nb\n\n"
+    expect_output("--dropped in", contents, "\n\nc\n\na\n\n\nb\n\n")
+    stderr = "records: 14\ndropped: 9\ncollisions: 0\ntemporary bytes: 0\n"
+    expect run_command("--stats in") == CommandResult { stdout: "a\n\nb\nc\nd\n", stderr }
+
+    row = "1,\"x\n\ny\""
+    expect_output(
+      "--csv -T . in",
+      "{row}\n{row}\n\n2,z\n2,z\n\n2,z\n2,z\n\n3,w\n3,w\n\n{row}\n{row}",
+      "{row}\n\n2,z\n3,w\n",
+    )
+  })
+}
