@@ -288,3 +288,56 @@ test "the list of shuffled repeats matches the plain version, under any plan" (s
   contents = shuffled_repeats(edit rng)
   expect_repeats_listed(input_of(contents, 8 + rng.below(700)), plain_lines(contents), plan, seed)
 }
+
+// What can follow each row of an export, and repeats something close by.
+type Filler = blank | dashes | same_row | earlier_row | common_word
+
+// Three exports of the same rows, of which `shuffled` in each four are in a new order each time.
+fn filled_exports(fillers: [Filler], shuffled: Int, seed: u32) -> Text {
+  var rng = random.new(seed), contents = ""
+  for _ in 0..3 {
+    var order = List.filled_by(1024, i => i).filter(i => i % 4 < shuffled)
+    rng.shuffle(edit order)
+    rows = List.filled_by(1024, i => {
+      (if i % 4 < shuffled { order[i / 4 * shuffled + i % 4] } else { i }).zero_pad(15)
+    })
+
+    for index, row in rows {
+      contents.add("{row}\n")
+      for filler in fillers {
+        contents.add(match filler {
+          :blank => "\n"
+          :dashes => "--\n"
+          :same_row => "{row}\n"
+          :earlier_row => "{rows[max(index - 20, 0)]}\n"
+          :common_word => "w{rng.below(30)}\n"
+        })
+      }
+    }
+  }
+
+  contents
+}
+
+type Fillers = List<Filler> where it.size <= 4
+
+test "whatever repeats close by, shuffled exports take a few sweeps, and not a read for each row" (
+  fillers: Fillers,
+  seed: u32,
+) {
+  set_time_limit(120s)
+  contents = filled_exports(fillers, each(2, 4), seed)
+  layout = Layout { piece_bits: 11, region_bits: 8, batch_memory: 1 << 20 }
+  plan = Plan {
+    ..tiny_plan(41),
+    block_size: 8192,
+    table_slots: 4096,
+    layout,
+    output_block_size: 4096,
+  }
+
+  expect run_passes(contents, plan, 4096).0 == plain_keep_first(contents)
+
+  // A sweep reads each region once. The passes, the far originals and the close ones get one each.
+  expect Disk.read_at_yielding.calls.size <= 3 * (contents.size >> layout.region_bits)
+}
