@@ -73,6 +73,8 @@ These were measured on four cores with the default options, and with the result 
 
 Repeats that come in their originals' order are checked by long reads, in little memory. Shuffled ones are fastest if an export fits in a batch: with `-m 64M`, the second file takes 2.6 s and 51 MB. With 32M or less there are no batches, so they can take a read each, and at 16M that file takes 20 s. Scattered reads are slower still if the file is larger than the page cache.
 
+Records that also repeat close by don't change that. 3 GB of shuffled exports with a blank line after every line take 1.2 times as long as the same file unshuffled. With each line written twice, they take 1.1 times as long as 3 GB that has each line once.
+
 The `--csv` lines were measured later, on other files of the same kind. Side by side, on 3 GB whose rows are single lines, `--csv` takes 1.2 to 1.6 times as long as a run without it. With line breaks in one row in five it's the faster, since there are fewer records. Its shuffled file takes 33 s at 16M.
 
 `--dropped` does the same work, apart from what it writes. On 3 GB files like these, whose lists are over 2 GB, it takes 1.1 to 1.2 times as long as an ordinary run if the output is discarded, and 1.2 to 1.5 times if it's saved.
@@ -112,6 +114,7 @@ Also proved:
 - The line number of an unclosed quote, and that `--out` is then left alone.
 - That `--csv`, `-z`, `--delimiter` and `--out` choose the right kind of record and the right output, and that a signal ends a run.
 - That FILE is read through any link, that nothing is written through one that may have been planted, and that the input changes only if `--out` names it. test/links.py tries those with the built program.
+- That shuffled exports share their reads, whatever else repeats close by. The tests count reads, and not time.
 - That similar records seldom collide.
 - The temporary space, the counts of `--stats`, and a kill, a power cut or a failing disk during a save.
 

@@ -3,12 +3,20 @@
 // If a piece's originals are close together, it's checked by itself, while it's in the cache. If
 // they're scattered, as in shuffled exports, it would need a read for each. So it's held in memory
 // with the pieces after it, and one sweep over their originals serves them all.
+//
+// That goes by the regions that the originals are in, and not by where most of them are. However
+// many share a read, as those of blank lines do, they don't make the rest any cheaper.
 import ./input { Input }
 import ./pieces { PieceBits, Span, Spans }
+import ./runs { Entry }
 import ./spill { Spill }
 import ./verify { RegionBits, cheap_gap }
 
-const sample_size = 32
+const sample_size = 1024
+const tally_count = 64
+
+// A piece that's checked by itself can afford to read this many whole regions.
+const cheap_regions = 16
 
 // A held suspect can have a stretch and an extent, and has another stretch while it's compared.
 const memory_per_suspect = 40
@@ -31,11 +39,11 @@ pub fn Schedule.new(take spans: Spans, layout: Layout) -> Schedule { Schedule { 
 // Returns none after a batch's last span, and after the input's.
 pub fn Schedule.next(edit self, input: Input, spill: Spill) -> Job? {
   span = try (@upcoming.take() else @spans.next(input, spill, @layout.piece_bits))
-  originals = sample_originals(span)
+  tallies = tally_originals(span, @layout.region_bits)
   memory = span.end - span.start + memory_per_suspect * span.suspects.size
   if edit @batch is some(batch) {
     batch.memory += memory
-    if batch.memory <= @layout.batch_memory and batch.is_near(originals) {
+    if batch.memory <= @layout.batch_memory and batch.is_near(tallies) {
       return Job { span, is_held: true }
     }
 
@@ -43,32 +51,47 @@ pub fn Schedule.next(edit self, input: Input, spill: Spill) -> Job? {
     return none
   }
 
-  if memory > @layout.batch_memory or not is_scattered(span, originals, @layout.region_bits) {
+  if memory > @layout.batch_memory or not is_scattered(span, tallies, @layout.region_bits) {
     return Job { span, is_held: false }
   }
 
+  originals = tallies.map(tally => tally.original).sorted()
   @batch = Batch { low: originals[0], high: originals[originals.size - 1], memory }
   Job { span, is_held: true }
 }
 
-// Once the originals have moved on, as they do at the next export, there's no sweep to share.
-fn Batch.is_near(self, originals: [Size]) -> Bool {
-  originals.is_empty() or @low <= originals[originals.size / 2] <= @high
+// Once nearly all the originals have moved on, as at the next export, there's no sweep to share.
+fn Batch.is_near(self, tallies: [Tally]) -> Bool {
+  8 * tallies.count(tally => @low <= tally.original <= @high) >= tallies.size
 }
 
-// Returns the positions of a few of the span's originals, in order.
-fn sample_originals(span: Span) -> List<Size> {
-  count = min(sample_size, span.suspects.size)
-  List<Size>
-    .filled_by(count, index => {
-      suspect = span.suspects[index * span.suspects.size / count]
-      suspect.position - suspect.value
-    })
-    .sorted()
+// About how many of a span's originals are in one region, and where one of them is. Regions share
+// the tallies in turn, which only matters once there are plenty.
+data Tally { count: Size = 0, original: Size = 0 }
+
+// Leaves out the originals that are just behind their suspects, since those move along with the
+// span and take hardly any reads.
+fn tally_originals(span: Span, region_bits: RegionBits) -> List<Tally> {
+  var tallies = [Tally {}; tally_count]
+  step = span.suspects.size / sample_size + 1
+  for index in 0..span.suspects.size by step {
+    Entry { position, value: distance } = span.suspects[index]
+    if distance < 1 << region_bits { continue }
+    original = position - distance
+    edit tally = tallies[(original >> region_bits) % tally_count]
+    tally = Tally { count: tally.count + step, original }
+  }
+
+  tallies.filter(tally => tally.count > 0)
 }
 
-// A span that has few suspects can afford a read for each.
-fn is_scattered(span: Span, originals: [Size], region_bits: RegionBits) -> Bool {
-  regions = originals.chunks_by(original => original >> region_bits).size
-  2 * regions > originals.size and span.suspects.size * cheap_gap > 2 * (span.end - span.start)
+fn is_scattered(span: Span, tallies: [Tally], region_bits: RegionBits) -> Bool {
+  // A span that has few suspects can afford a read for each.
+  count = tallies.sum(tally => tally.count)
+  if count * cheap_gap <= 2 * (span.end - span.start) { return false }
+
+  // Either many originals have a region to themselves, or many regions would be read whole.
+  region_size = 1 << region_bits
+  tallies.size > min(count / 2, tally_count * 3 / 4)
+    or tallies.sum(tally => min(tally.count * cheap_gap, region_size)) > cheap_regions * region_size
 }

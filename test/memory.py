@@ -2,6 +2,7 @@
 # Checks that the built program, $PROGRAM, keeps near --memory on files that are far larger.
 #
 # A child's peak starts at its parent's, so this script never holds much of a file itself.
+import itertools
 import os
 import subprocess
 import sys
@@ -60,6 +61,12 @@ check("exports in order", exports(500_000, 199, [1, 1]), rows(500_000, 199), [16
 
 # Each export is more than a batch may hold.
 check("shuffled exports", exports(10**6, 199, [1, 618_033]), rows(10**6, 199), [64, 128])
+
+# A batch holds the repeats that are close by too, which here are most of its suspects.
+spaced = (row + b"\n--\n" for row in exports(10**6, 49, [1, 618_033, 381_967]))
+first_row = [b"%049d\n\n--\n" % 0]
+other_rows = itertools.islice(rows(10**6, 49), 1, None)
+check("shuffled and spaced", spaced, itertools.chain(first_row, other_rows), [64, 128])
 
 # The last one runs past its piece, so it's compared as well as fingerprinted and copied.
 check("huge records", huge_records([b"a\n", b"b\n", b"a"]), huge_records([b"a\n", b"b\n"]), [16])
