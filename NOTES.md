@@ -1,7 +1,7 @@
 # Notes
 
 ## Open questions
-- Should `--dropped` be able to save its list over the input? The ticket has `--out` work as it does today, when it may name the input. But the list would then replace every record that has no repeat, against rule 1. So that one case is refused.
+- Should a run be refused if its standard error is the input, as in `keepfirst FILE 2>> FILE`? The ticket names only standard output, but any message or `--stats` would change the input, against rule 9. So it's refused, even if it would have had nothing to say.
 
 ## Rules that must always hold
 1. A record is kept whole or dropped whole, and is dropped only when an earlier whole record has identical bytes, even if fingerprints collide. With `--csv`, text inside a quoted field never counts as a record.
@@ -25,7 +25,7 @@
 - Bytes are compared as they are. A CR before a newline, or a byte-order mark that isn't refused, is part of its record, and an empty line is a record like any other.
 - A last record that has no terminator and survives is copied without one.
 - `--dropped` gives a list in place of the ordinary result: every copy but the first, in the file's order, each with its own bytes and its terminator if it has one. An empty list is a success, and `--out` saves it too. `--stats` counts as in an ordinary run.
-- With `--dropped`, an `--out` that is the input, by any name, is refused with exit code 1, and the input is left as it is.
+- `--dropped` never saves over the input. An `--out` that is the input, by any name, is refused with exit code 1, and the input is left as it is.
 - A pipe is refused as the input, since reading it twice would mean spilling all of it.
 - A run whose standard output is the input, as in `keepfirst FILE >> FILE`, is refused with exit code 1. So is one whose standard error is, and with no message, since that would change the input. Neither is noticed if the system won't let the program look up /dev/stdout or /dev/stderr, and a wrong command line is reported before either.
 - If the input changes during a run, the run fails with exit code 1, and anything that it has printed should be discarded. A change that keeps both the size and the modification time isn't noticed.
@@ -35,4 +35,4 @@
 - If records average under about 8 bytes, the temporary file is larger than the input.
 - `--memory` is a target. The index of spilled blocks is extra, at under 1% of the temporary space. The positions of records that collide are also kept in memory. At most one core is used for each 16M.
 - With `--csv` the whole file is read once before the output or the temporary file is opened, so a fault in either is reported only after that.
-- Ctrl-C, SIGTERM and SIGHUP remove an unfinished `--out` file, and then end the program by that signal. That can take 2 s if the reader of its output has paused. A `kill -9` leaves a hidden file beside OUT, whose name ends in `.saving~`.
+- Ctrl-C, SIGTERM and SIGHUP remove an unfinished `--out` file, and then end the program by that signal. That can take 2 s if the reader of its output has paused. Ctrl-\ (SIGQUIT) and `kill -9` may leave an unfinished hidden file beside OUT, whose name ends in `.saving~`.
