@@ -13,7 +13,7 @@
 7. Each record of the file is either in the ordinary result or in the list that `--dropped` gives, and never in both, so their sizes add up to the file's.
 8. Without `-z`, a file that starts with UTF-16's mark gives no output, and no file is changed.
 9. Whatever the links and the temporary folder, a run changes the input only if `--out` names it, and never with `--dropped`.
-10. Nothing is written through a link that leads out of /tmp, $TMPDIR or the `-T` folder, since anyone may have planted it.
+10. Nothing is written through a link that's under /tmp, $TMPDIR or the `-T` folder and leads outside all of them, since anyone may have planted it.
 
 ## Other rules
 - A record is a line, or with `-z` the bytes up to a NUL, or with `--csv` a row. Its terminator isn't part of it, so a last record with none repeats an earlier one that has one.

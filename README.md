@@ -21,9 +21,9 @@ Build it with `stet build`, which writes tmp/main.
 | `-T`, `--temp-dir DIR` | Where to spill, in place of $TMPDIR or /tmp |
 | `--stats` | Print the counts of records, drops, collisions and temporary bytes to standard error |
 
-The input has to be a regular file, and mustn't change during the run. Don't replace a file that another program still has open to write, such as a live log, since what it writes later would be lost. The exit code is 1 if a file can't be read or written, and 2 for a wrong command line.
+The input has to be a regular file, and mustn't change during the run. Don't replace a file that another program still has open to write, such as a live log, since what it writes later would be lost. The exit code is 1 if a file can't be read or written, and 2 for a wrong command line. A run whose standard output or standard error is the input is refused with exit code 1, and the second has no message.
 
-FILE is read wherever its links lead. But anyone can plant a link in /tmp, so an OUT or a temporary folder is refused if it's reached through a link that's under /tmp, $TMPDIR or the `-T` folder, and leads out of it. The message is "access is denied", the exit code is 1, and nothing is changed. Naming the real path works.
+FILE is read wherever its links lead. But anyone can plant a link in /tmp, so an OUT or a temporary folder may be refused if it's reached through a link that's under /tmp, $TMPDIR or the `-T` folder, and leads out of it. The message is "access is denied", the exit code is 1, and nothing is changed. Naming the real path works.
 
 ## UTF-16
 Spreadsheets save "Unicode text" as UTF-16, where a newline's byte can be half of a character. So a file that starts with UTF-16's byte-order mark, FF FE or FE FF, is refused with exit code 1, and nothing is printed or saved. Convert it to UTF-8 first, as with `iconv -f UTF-16 -t UTF-8`. With `-z`, whose records may be binary, it's read like any other file.
