@@ -1,8 +1,5 @@
 # Notes
 
-## Open questions
-- Should a run be refused if its standard error is the input, as in `keepfirst FILE 2>> FILE`? The ticket names only standard output, but any message or `--stats` would change the input, against rule 9. So it's refused, even if it would have had nothing to say.
-
 ## Rules that must always hold
 1. A record is kept whole or dropped whole, and is dropped only when an earlier whole record has identical bytes, even if fingerprints collide. With `--csv`, text inside a quoted field never counts as a record.
 2. Each record is in the ordinary result once, so running the command on that, with the same options, removes nothing.
@@ -12,10 +9,11 @@
 6. A run that fails says so, and never leaves half a result in the file that `--out` names.
 7. Each record of the file is either in the ordinary result or in the list that `--dropped` gives, and never in both, so their sizes add up to the file's.
 8. Without `-z`, a file that starts with UTF-16's mark gives no output, and no file is changed.
-9. Whatever the links and the temporary folder, a run changes the input only if `--out` names it, and never with `--dropped`.
+9. Whatever the links and the temporary folder, a run changes the input only if `--out` names it, and never with `--dropped`. This has two exceptions, which are the first of the other rules.
 10. Nothing is written through a link that's under /tmp, $TMPDIR or the `-T` folder and leads outside all of them, since anyone may have planted it.
 
 ## Other rules
+- A run whose standard output or standard error is the input is refused with exit code 1, and the second has no message, even if the run would have had nothing to say. The two exceptions to rule 9 are that a wrong command line is reported before the streams are looked at, and that a stream isn't noticed if the system won't let the program look up /dev/stdout or /dev/stderr.
 - A record is a line, or with `-z` the bytes up to a NUL, or with `--csv` a row. Its terminator isn't part of it, so a last record with none repeats an earlier one that has one.
 - A row ends at the first newline outside a quoted field. A field is quoted only if its very first byte is `"`, and then any `"` but `""` closes it. Any other quote is ordinary text.
 - The delimiter is a comma, or the one ASCII character or `tab` that `-d` gives. Any other value, a quote, a CR, a newline, `-d` without `--csv`, and `--csv` with `-z` have exit code 2.
@@ -27,7 +25,6 @@
 - `--dropped` gives a list in place of the ordinary result: every copy but the first, in the file's order, each with its own bytes and its terminator if it has one. An empty list is a success, and `--out` saves it too. `--stats` counts as in an ordinary run.
 - `--dropped` never saves over the input. An `--out` that is the input, by any name, is refused with exit code 1, and the input is left as it is.
 - A pipe is refused as the input, since reading it twice would mean spilling all of it.
-- A run whose standard output is the input, as in `keepfirst FILE >> FILE`, is refused with exit code 1. So is one whose standard error is, and with no message, since that would change the input. Neither is noticed if the system won't let the program look up /dev/stdout or /dev/stderr, and a wrong command line is reported before either.
 - If the input changes during a run, the run fails with exit code 1, and anything that it has printed should be discarded. A change that keeps both the size and the modification time isn't noticed.
 - If `--out` is the input, by any name, the run also fails if the input is replaced or removed, and leaves it as it is. It looks last when the result is on the disk, so only a change in the instant before the rename is lost. With another output, a run goes on with the file that it opened.
 - A run in place isn't refused because another program has the input open. What that program writes after the run is lost.
