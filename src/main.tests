@@ -22,6 +22,13 @@ fn failure(message: Str) -> CommandResult {
   CommandResult { exit_code: 1, stderr: "keepfirst: {message}\n" }
 }
 
+const list_message = "the output is the input. With --dropped, it has to be another file"
+
+// What --stats prints for a small file.
+fn stats(records: Int, dropped: Int) -> Text {
+  "records: {records}\ndropped: {dropped}\ncollisions: 0\ntemporary bytes: 0\n"
+}
+
 // The run has to save `expected` in out, unless its input starts as UTF-16 does.
 fn expect_saved(arguments: Str, contents: [u8], expected: [u8]) {
   if contents.be16(0) is some(0xfffe | 0xfeff) and not arguments.contains("-z") {
@@ -40,6 +47,8 @@ test "each line comes out once, where it first appears" with scenarios {
     expect_output("in", "a\nb\na", "a\nb\n")
     expect_output("in", "a\na\nb", "a\nb")
     expect_output("in", "\u{feff}a\na\nA\na \na\r\na\r\n", "\u{feff}a\na\nA\na \na\r\n")
+    expect_output("in", "b\na\r\nb\na\n\nA\n\na\r\nc", "b\na\r\na\n\nA\nc")
+    expect_output("-z -m 16M in", "x\ny\0x\0\0x\ny\0\0y\0x", "x\ny\0x\0\0y\0")
     expect_output("-z in", "a\nb\0a\0a\nb\0b\0", "a\nb\0a\0b\0")
   })
 }
@@ -56,8 +65,7 @@ test "any bytes match the plain version" (bytes: List<u8>, is_zero: Bool) with s
 
 test "the result can replace the input, and counts go to standard error" with scenarios {
   with_tool(() => {
-    expect run_command("in -o in --stats -m 16M")
-      == CommandResult { stderr: "records: 5\ndropped: 2\ncollisions: 0\ntemporary bytes: 0\n" }
+    expect run_command("in -o in --stats -m 16M") == CommandResult { stderr: stats(5, 2) }
     expect read_file("in") == "b\na\nc\n"
   })
 }
@@ -224,7 +232,7 @@ test "rows can replace the input, and are what's counted" with scenarios {
       "id,note\n1,\"a\n\nthanks\"\n2,\"b\n\nthanks\"\nid,note\n2,\"b\n\nthanks\"\n3,c\n",
     )
     stdout = "id,note\n1,\"a\n\nthanks\"\n2,\"b\n\nthanks\"\n3,c\n"
-    stderr = "records: 6\ndropped: 2\ncollisions: 0\ntemporary bytes: 0\n"
+    stderr = stats(6, 2)
     expect run_command("--csv --stats in") == CommandResult { stdout, stderr }
     expect run_command("--csv --stats in -o in") == CommandResult { stderr }
     expect read_file("in") == stdout
@@ -290,7 +298,7 @@ test "the list of any bytes matches the plain version" (bytes: List<u8>, is_zero
 test "--dropped has the counts of an ordinary run" with scenarios {
   with_tool(() => {
     write_file("in", "pear\nfig\nplum\nfig\npear\nkiwi\nfig\n")
-    stderr = "records: 7\ndropped: 3\ncollisions: 0\ntemporary bytes: 0\n"
+    stderr = stats(7, 3)
     expect run_command("--dropped --stats in")
       == CommandResult { stdout: "fig\npear\nfig\n", stderr }
     expect run_command("--stats in") == CommandResult { stdout: "pear\nfig\nplum\nkiwi\n", stderr }
@@ -321,8 +329,7 @@ test "the list isn't saved over the input, by any name" with scenarios {
   with_tool(() => {
     main_host().run_function(() => { expect file_details.make_symlink("in", "link") succeeds })
     for arguments in ["in -o in", "in -o ./in", "in -o link", "link -o in", "--csv in -o in"] {
-      expect run_command("--dropped {arguments}")
-        == failure("the output is the input. With --dropped, it has to be another file")
+      expect run_command("--dropped {arguments}") == failure(list_message)
       expect read_file("in") == "b\na\nb\nc\na\n"
     }
   })
@@ -404,7 +411,7 @@ test "blank lines and doubled rows among shuffled ones are repeats like any othe
   with_tool(() => {
     contents = "a\n\nb\n\nc\n\nc\n\na\n\nd\n\nb\n\n"
     expect_output("--dropped in", contents, "\n\nc\n\na\n\n\nb\n\n")
-    stderr = "records: 14\ndropped: 9\ncollisions: 0\ntemporary bytes: 0\n"
+    stderr = stats(14, 9)
     expect run_command("--stats in") == CommandResult { stdout: "a\n\nb\nc\nd\n", stderr }
 
     row = "1,\"x\n\ny\""
@@ -413,5 +420,31 @@ test "blank lines and doubled rows among shuffled ones are repeats like any othe
       "{row}\n{row}\n\n2,z\n2,z\n\n2,z\n2,z\n\n3,w\n3,w\n\n{row}\n{row}",
       "{row}\n\n2,z\n3,w\n",
     )
+  })
+}
+
+test "a run in place leaves a file that a second run drops nothing from" with scenarios {
+  with_tool(() => {
+    write_file("in", "pear\nfig\npear\nplum\nfig")
+    expect run_command("in -o in --stats") == CommandResult { stderr: stats(5, 2) }
+    expect read_file("in") == "pear\nfig\nplum\n"
+    expect run_command("in --stats")
+      == CommandResult { stdout: "pear\nfig\nplum\n", stderr: stats(3, 0) }
+  })
+}
+
+test "an empty file has no records" with scenarios {
+  with_tool(() => {
+    write_file("in", "")
+    expect run_command("--stats in") == CommandResult { stderr: stats(0, 0) }
+  })
+}
+
+test "a list that was refused can still be printed" with scenarios {
+  with_tool(() => {
+    write_file("in", "pear\nfig\npear\nplum\nfig")
+    expect run_command("--dropped in -o ./in") == failure(list_message)
+    expect read_file("in") == "pear\nfig\npear\nplum\nfig"
+    expect run_command("--dropped in") == CommandResult { stdout: "pear\nfig" }
   })
 }
