@@ -4,9 +4,8 @@
 // identical to its own original, or was a collision too. So it's enough to remember the position of
 // every record that a collision has involved, as the suspect or as the original.
 import sha256
-import ./extents { are_whole, covers }
+import ./extents { Extent, are_whole, covers }
 import ./input { Comparer, Input, Suspect, Window }
-import ./runs { Entry }
 import ./verify { Mismatch }
 
 pub type Collisions {
@@ -16,9 +15,9 @@ pub type Collisions {
 
 pub fn Collisions.new() -> Collisions { Collisions {} }
 
-// Returns the records in these mismatches that are first copies after all, in position order and
-// with their sizes. It has to be given all of a file's mismatches, each piece's in turn.
-pub fn Collisions.first_copies(edit self, input: Input, mismatches: [Mismatch]) -> List<Entry> {
+// Returns the records in these mismatches that are first copies after all, in position order. It
+// has to be given all of a file's mismatches, each piece's in turn.
+pub fn Collisions.first_copies(edit self, input: Input, mismatches: [Mismatch]) -> List<Extent> {
   claim never uses files except [files.read]
   claim if succeeds and mismatches.is_empty() { result.is_empty() }
 
@@ -31,7 +30,7 @@ pub fn Collisions.first_copies(edit self, input: Input, mismatches: [Mismatch]) 
     }
   }
 
-  var found = List<Entry>(), comparer = Comparer()
+  var found = List<Extent>(), comparer = Comparer()
   sorted = mismatches.sorted_by(mismatch => mismatch.position)
   for index, mismatch in sorted {
     invariant every contents: List<u8> {
@@ -54,7 +53,7 @@ pub fn Collisions.first_copies(edit self, input: Input, mismatches: [Mismatch]) 
 pub spec fn lists_first_copies(
   input: Input,
   contents: [u8],
-  found: [Entry],
+  found: [Extent],
   start: Int,
   size: Int,
 ) -> Bool {
@@ -69,7 +68,7 @@ fn Collisions.settle(
   input: Input,
   mismatch: Mismatch,
   edit comparer: Comparer,
-  edit found: List<Entry>,
+  edit found: List<Extent>,
 ) {
   claim (old found).is_prefix_of(found)
   claim every contents: List<u8> {
@@ -100,7 +99,10 @@ fn Collisions.settle(
     size = window.record_size(input, position)
     if done + size > mismatch.size { fail input.changed_error() }
     suspect = Suspect { position, original: mismatch.original + done }
-    if not @is_repeat(input, suspect, edit comparer) { found.push(Entry { position, value: size }) }
+    if not @is_repeat(input, suspect, edit comparer) {
+      found.push(Extent { start: position, size })
+    }
+
     done += size
   }
 }

@@ -1,5 +1,6 @@
 import io
 import queue
+import ./extents { Extent }
 import ./hashing { HashKey, hash_block, initial_state }
 import ./input { CheckpointBits, ChunkSize, Input, Window }
 import ./output { Message }
@@ -56,8 +57,8 @@ pub fn suspect_of(position: Size, original: Size) -> Entry {
   Entry { position, value: position - original }
 }
 
-pub fn extents_of(pairs: [(Size, Size)]) -> List<Entry> {
-  pairs.map(((position, value)) => Entry { position, value })
+pub fn extents_of(pairs: [(Size, Size)]) -> List<Extent> {
+  pairs.map(((start, size)) => Extent { start, size })
 }
 
 pub fn piece_of(input: Input, start: Size, end: Size, suspects: [Entry]) -> Piece {

@@ -1,9 +1,8 @@
 // The last pass: a sequential copy of everything that isn't dropped, or else of all that is.
 import ./collisions { Collisions }
-import ./extents { are_whole, covers, without }
+import ./extents { Extent, are_whole, covers, without }
 import ./input { ChunkSize, Input }
 import ./output
-import ./runs { Entry }
 import ./verify { Checked, cache_line }
 
 // A piece has left this core's cache, if it was ever there, so what's copied is fetched early.
@@ -14,7 +13,7 @@ const prefetch_size = 256
 pub type Selection = survivors | drops
 
 // What a copy has done, as proofs see it.
-pub spec data Transcript { drops: List<Entry>, output: List<u8> }
+pub spec data Transcript { drops: List<Extent>, output: List<u8> }
 
 // Whether the output is all of the file, in order, less whole records that repeat earlier ones.
 pub spec fn Transcript.only_drops_repeats(self, input: Input, contents: [u8]) -> Bool {
@@ -38,29 +37,26 @@ pub spec fn Transcript.is_sound(self, input: Input, selection: Selection, conten
 }
 
 // The bytes before `end` that are between the drops.
-spec fn kept(contents: [u8], drops: [Entry], end: Int) -> [u8] {
+spec fn kept(contents: [u8], drops: [Extent], end: Int) -> [u8] {
   last = drops.last() else return between(contents, 0, end)
-  kept(contents, drops[..drops.size - 1], last.position)
-    + between(contents, last.position + last.value, end)
+  kept(contents, drops[..drops.size - 1], last.start) + between(contents, last.end(), end)
 }
 
 // The bytes before `end` that are in the drops, if none starts after it.
-spec fn listed(contents: [u8], drops: [Entry], end: Int) -> [u8] {
+spec fn listed(contents: [u8], drops: [Extent], end: Int) -> [u8] {
   last = drops.last() else return []
-  listed(contents, drops[..drops.size - 1], last.position)
-    + between(contents, last.position, min(last.position + last.value, end))
+  listed(contents, drops[..drops.size - 1], last.start)
+    + between(contents, last.start, min(last.end(), end))
 }
 
 // With the same drops, the ordinary result and the list add up to the file.
-pub proof fn sizes_add_up(contents: [u8], drops: [Entry], end: Size) {
+pub proof fn sizes_add_up(contents: [u8], drops: [Extent], end: Size) {
   require rise_to(drops, end)
   decreases drops.size
   claim kept(contents, drops, end).size + listed(contents, drops, end).size
     == min(end, contents.size)
 
-  if drops.last() is some(last) {
-    sizes_add_up(contents, drops[..drops.size - 1], last.position)
-  }
+  if drops.last() is some(last) { sizes_add_up(contents, drops[..drops.size - 1], last.start) }
 }
 
 // The last record can end just past the file, if it has no terminator.
@@ -70,15 +66,13 @@ spec fn between(contents: [u8], start: Int, end: Int) -> [u8] {
 }
 
 // Whether each drop ends before the next begins, and the last by `end`.
-spec fn rise_to(drops: [Entry], end: Int) -> Bool {
-  every index, drop in drops {
-    drop.position + drop.value <= (drops.get(index + 1)?.position else end)
-  }
+spec fn rise_to(drops: [Extent], end: Int) -> Bool {
+  every index, drop in drops { drop.end() <= (drops.get(index + 1)?.start else end) }
 }
 
-spec fn can_drop(input: Input, contents: [u8], drops: [Entry]) -> Bool {
+spec fn can_drop(input: Input, contents: [u8], drops: [Extent]) -> Bool {
   are_whole(input, contents, drops)
-    and every drop in drops { input.has_no_first_copy(contents, drop.position, drop.value) }
+    and every drop in drops { input.has_no_first_copy(contents, drop.start, drop.size) }
 }
 
 // Takes the pieces in position order, so that their drops make one rising stream.
@@ -89,7 +83,7 @@ pub type Copier {
   pub readonly dropped: Int = 0,
   pub readonly collisions: Collisions = Collisions(),
   blocks: BlockSender,
-  drops: ProofOnly<List<Entry>> = proof_only([]),
+  drops: ProofOnly<List<Extent>> = proof_only([]),
 }
 
 pub spec fn Copier.is_sound(self, input: Input, contents: [u8]) -> Bool {
@@ -104,9 +98,9 @@ pub spec fn Copier.is_sound(self, input: Input, contents: [u8]) -> Bool {
 
 // Whether all that's left to list of the drops is the end of the last, from `reached` to
 // `position`.
-spec fn is_listed_to(drops: [Entry], reached: Int, position: Int) -> Bool {
+spec fn is_listed_to(drops: [Extent], reached: Int, position: Int) -> Bool {
   last = drops.last() else return position == reached
-  last.position <= reached and position == max(last.position + last.value, reached)
+  last.start <= reached and position == max(last.end(), reached)
 }
 
 pub fn Copier.new(selection: Selection, block_size: ChunkSize) -> Copier {
@@ -124,14 +118,14 @@ pub fn Copier.add(edit self, input: Input, piece: Checked) {
   }
 
   // Without a collision, every suspect is dropped.
-  claim if succeeds and piece.mismatches.is_empty() { @drops == old @drops + piece.suspects }
+  claim if succeeds and piece.mismatches.is_empty() { @drops == old @drops + piece.suspect_extents }
 
   first_copies = @collisions.first_copies(input, piece.mismatches)
   @dropped += piece.suspect_count - first_copies.size
   if first_copies.is_empty() {
-    @copy_selected(input, piece, piece.suspects)
+    @copy_selected(input, piece, piece.suspect_extents)
   } else {
-    @copy_selected(input, piece, without(piece.suspects, first_copies))
+    @copy_selected(input, piece, without(piece.suspect_extents, first_copies))
   }
 }
 
@@ -147,14 +141,14 @@ pub fn Copier.finish(take self, input: Input) -> ProofOnly<Transcript> {
   proof_only(Transcript { drops: @drops, output: @blocks.sent })
 }
 
-fn Copier.copy_selected(edit self, input: Input, piece: Checked, drops: [Entry]) {
+fn Copier.copy_selected(edit self, input: Input, piece: Checked, drops: [Extent]) {
   match @selection {
     :survivors => @copy_past(input, piece, drops)
     :drops => @copy_drops(input, piece, drops)
   }
 }
 
-fn Copier.copy_past(edit self, input: Input, piece: Checked, drops: [Entry]) {
+fn Copier.copy_past(edit self, input: Input, piece: Checked, drops: [Extent]) {
   proved require @selection == :survivors
   claim if succeeds { @drops == old @drops + drops }
   claim every contents: List<u8> {
@@ -180,15 +174,15 @@ fn Copier.copy_past(edit self, input: Input, piece: Checked, drops: [Entry]) {
     }
 
     if drops.get(index + prefetch_distance) is some(soon) {
-      after = soon.position + soon.value - piece.start
+      after = soon.end() - piece.start
       for at in 0..prefetch_size by cache_line { bytes.prefetch(after + at) }
     }
 
     // Drops are whole records, so they overlap only if the records moved between two reads.
-    if drop.position < position { fail input.changed_error() }
-    @blocks.add(bytes[position - piece.start..drop.position - piece.start])
+    if drop.start < position { fail input.changed_error() }
+    @blocks.add(bytes[position - piece.start..drop.start - piece.start])
     @drops = proof_only(@drops + [drop])
-    position = drop.position + drop.value
+    position = drop.end()
   }
 
   if position < piece.end { @blocks.add(bytes[position - piece.start..]) }
@@ -196,7 +190,7 @@ fn Copier.copy_past(edit self, input: Input, piece: Checked, drops: [Entry]) {
 }
 
 // A drop that runs past its piece is copied a piece at a time, so it needn't fit in memory.
-fn Copier.copy_drops(edit self, input: Input, piece: Checked, drops: [Entry]) {
+fn Copier.copy_drops(edit self, input: Input, piece: Checked, drops: [Extent]) {
   proved require @selection == :drops
   claim if succeeds { @drops == old @drops + drops }
   claim every contents: List<u8> {
@@ -224,12 +218,12 @@ fn Copier.copy_drops(edit self, input: Input, piece: Checked, drops: [Entry]) {
     }
 
     if drops.get(index + prefetch_distance) is some(soon) {
-      for at in 0..prefetch_size by cache_line { bytes.prefetch(soon.position - piece.start + at) }
+      for at in 0..prefetch_size by cache_line { bytes.prefetch(soon.start - piece.start + at) }
     }
 
-    if drop.position < position { fail input.changed_error() }
-    position = drop.position + drop.value
-    @blocks.add(bytes[drop.position - piece.start..min(position, piece.end) - piece.start])
+    if drop.start < position { fail input.changed_error() }
+    position = drop.end()
+    @blocks.add(bytes[drop.start - piece.start..min(position, piece.end) - piece.start])
     @drops = proof_only(@drops + [drop])
   }
 

@@ -10,9 +10,16 @@ fn copied(input: Input, drops: [(Size, Size)], selection: Selection = :survivors
   var copier = Copier(selection, 3)
   for start in 0..input.size by input.chunk_size {
     end = min(start + input.chunk_size, input.size)
-    suspects = extents_of(drops).filter(drop => start <= drop.position < end)
+    suspect_extents = extents_of(drops).filter(drop => start <= drop.start < end)
     window = piece_of(input, start, end, []).window
-    copier.add(input, Checked { start, end, window, suspect_count: 0, suspects, mismatches: [] })
+    copier.add(input, Checked {
+      start,
+      end,
+      window,
+      suspect_count: 0,
+      suspect_extents,
+      mismatches: [],
+    })
   }
 
   _ = copier.finish(input)

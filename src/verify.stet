@@ -4,14 +4,13 @@ part proofs/verify
 import cores
 import masks
 import ./batches { Layout }
-import ./extents { are_whole, covers }
+import ./extents { Extent, are_whole, covers }
 import ./groups { Groups }
 import ./input {
   Checkpoint, Comparer, Input, Window, each_record_repeats, read_has_same_ends,
   records_start_afresh,
 }
 import ./pieces { Piece, PieceBits, Stretch }
-import ./runs { Entry }
 import ./terminators { Terminators }
 
 // Originals that start in one region of the file can share a read. A region has 2 to the power of
@@ -75,9 +74,10 @@ pub data Checked {
   end: Size,
   window: Window,
   suspect_count: Size,
-  // Where the suspects are, in position order. Values are sizes, and the last may pass `end`.
-  suspects: List<Entry>,
-  // Those of them that can't be dropped without a closer look, in any order.
+  // Where the suspects are, in position order. Neighbors share an extent, and the last extent may
+  // pass `end`.
+  suspect_extents: List<Extent>,
+  // The suspects that can't be dropped without a closer look, in any order.
   mismatches: List<Mismatch>,
 }
 
@@ -92,13 +92,13 @@ pub spec fn Checked.is_sound(self, input: Input, contents: [u8]) -> Bool {
 // The same, apart from stretches that are yet to be compared.
 spec fn Checked.is_sound_except(self, input: Input, contents: [u8], stretches: [Stretch]) -> Bool {
   @window.shows_part(input, contents, @start, @end)
-    and are_whole(input, contents, @suspects)
+    and are_whole(input, contents, @suspect_extents)
     and (every stretch in stretches {
       stretch.fits(@start, @end)
         and input.are_whole_records(contents, @start + stretch.offset, stretch.size)
     })
     and every position: Int {
-      if covers(@suspects, position) and input.is_first_copy(contents, position) {
+      if covers(@suspect_extents, position) and input.is_first_copy(contents, position) {
         reports(@mismatches, position)
           or any stretch in stretches { stretch.has(position - @start) }
       }
@@ -143,11 +143,13 @@ fn check_overhang(input: Input, take piece: Piece) -> Checked {
   // All of the piece's suspects are marked to be dropped.
   claim if succeeds {
     every position: Int {
-      if any distance: Int { piece.pairs(position, distance) } { covers(result.suspects, position) }
+      if any distance: Int { piece.pairs(position, distance) } {
+        covers(result.suspect_extents, position)
+      }
     }
   }
 
-  var suspects = extents.of_piece(piece), mismatches = List<Mismatch>()
+  var suspect_extents = extents.of_piece(piece), mismatches = List<Mismatch>()
   if piece.overhang is some(suspect) {
     (position, original) = (suspect.position, suspect.original)
     var comparer = Comparer(), own = Window()
@@ -158,11 +160,11 @@ fn check_overhang(input: Input, take piece: Piece) -> Checked {
       whole
     }
 
-    suspects.push(Entry { position, value: size })
+    suspect_extents.push(Extent { start: position, size })
   }
 
   Piece { start, end, window, suspect_count, .. } = take piece
-  Checked { start, end, window, suspect_count, suspects, mismatches }
+  Checked { start, end, window, suspect_count, suspect_extents, mismatches }
 }
 
 // A piece that's waiting for the rest of its batch.

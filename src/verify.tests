@@ -1,6 +1,7 @@
 import system { FakeDisk }
 import ./collisions { Collisions }
 import ./helpers { input_of, piece_of, suspect_of }
+import ./runs { Entry }
 
 with Fs, Disk, FileInfo, FileControl = FakeDisk.new()
 
@@ -18,8 +19,8 @@ test "only the suspects with identical bytes pass, however the input is cut" {
   for start in 0..input.size by size {
     end = min(start + size, input.size)
     checked = check_range(input, start, end, suspects.filter(s => start <= s.position < end))
-    for extent in checked.suspects {
-      for offset in 0..extent.value { covered.push(extent.position + offset) }
+    for extent in checked.suspect_extents {
+      for offset in 0..extent.size { covered.push(extent.start + offset) }
     }
 
     mismatches.extend(checked.mismatches)
@@ -28,7 +29,7 @@ test "only the suspects with identical bytes pass, however the input is cut" {
   expect covered == List.filled_by(14, offset => 6 + offset)
   var collisions = Collisions()
   expect collisions.first_copies(input, mismatches)
-    == [Entry { position: 9, value: 3 }, Entry { position: 15, value: 2 }]
+    == [Extent { start: 9, size: 3 }, Extent { start: 15, size: 2 }]
 }
 
 test "a stretch doesn't pass as a repeat of the end of a longer record" {
@@ -40,7 +41,7 @@ test "an overlap takes two reads and a look at the byte before, and is dropped a
   export = List.filled_by(100, i => "{i.zero_pad(9)}\n").join("")
   suspects = List.filled_by(100, i => suspect_of(1000 + 10 * i, 10 * i))
   checked = check_range(input_of(export + export, 4096), 1000, 2000, suspects)
-  expect checked.suspects == [Entry { position: 1000, value: 1000 }]
+  expect checked.suspect_extents == [Extent { start: 1000, size: 1000 }]
   expect checked.mismatches == []
   expect Disk.read_at_yielding.calls.size == 3
 }
@@ -68,7 +69,7 @@ test "a batch finds each record that differs, with one read for each region of o
   checked = check_batch(input, batch, layout)
   expected = Mismatch { position: 512 + 8 * changed, original: 8 * (changed * 5 % 64), size: 8 }
   for index, piece in checked {
-    expect piece.suspects == [Entry { position: piece.start, value: 64 }]
+    expect piece.suspect_extents == [Extent { start: piece.start, size: 64 }]
     expect piece.mismatches.list() == [expected].filter(_ => index == changed / 8)
   }
 
