@@ -8,7 +8,6 @@
 // many share a read, as those of blank lines do, they don't make the rest any cheaper.
 import ./input { Input }
 import ./pieces { PieceBits, Span, Spans }
-import ./runs { Entry }
 import ./spill { Spill }
 import ./verify { RegionBits, cheap_gap }
 
@@ -75,9 +74,9 @@ fn tally_originals(span: Span, region_bits: RegionBits) -> List<Tally> {
   var tallies = [Tally {}; tally_count]
   step = span.suspects.size / sample_size + 1
   for index in 0..span.suspects.size by step {
-    Entry { position, value: distance } = span.suspects[index]
-    if distance < 1 << region_bits { continue }
-    original = position - distance
+    suspect = span.suspects[index]
+    if suspect.distance() < 1 << region_bits { continue }
+    original = suspect.position - suspect.distance()
     edit tally = tallies[(original >> region_bits) % tally_count]
     tally = Tally { count: tally.count + step, original }
   }

@@ -36,7 +36,7 @@ pub spec fn Scheme.entries(self, input: Input, contents: [u8], start: Size, end:
 
 spec fn Scheme.entry_at(self, input: Input, contents: [u8], position: Size) -> Entry {
   hash = HashKey(@seed).hash(initial_state, input.record_from(contents, position))
-  Entry { position, value: @shorten(hash) }
+  Entry.with_fingerprint(position, @shorten(hash))
 }
 
 // Returns every record of the input, in a set of partitions for each segment. A core has a whole
@@ -246,7 +246,7 @@ simd fn hash_records(
     proof record_ends(scheme, input, open, bytes[at..end], next)
     proof entries_join(scheme, input, record.position, position, next)
     hash = key.finish(state, bytes[at..], end - at)
-    entries.push(Entry { position, value: scheme.shorten(hash) })
+    entries.push(Entry.with_fingerprint(position, scheme.shorten(hash)))
     at = Int(end) + 1
     (position, state, quoting) = (next, initial_state, :may_open)
   }

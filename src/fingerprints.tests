@@ -22,7 +22,7 @@ fn expect_scan(input: Input, segment_count: Size, records: [[u8]]) {
   var expected = List<Entry>(), position = 0
   for record in records {
     hash = hash_of(record.strip_suffix("\n") else record, 7)
-    expected.push(Entry { position, value: Int(hash % (1 << 48)) })
+    expected.push(Entry.with_fingerprint(position, Int(hash % (1 << 48))))
     position += record.size
   }
 

@@ -54,7 +54,7 @@ pub fn sent_bytes() -> List<u8> {
 }
 
 pub fn suspect_of(position: Size, original: Size) -> Entry {
-  Entry { position, value: position - original }
+  Entry.with_distance(position, position - original)
 }
 
 pub fn extents_of(pairs: [(Size, Size)]) -> List<Extent> {

@@ -136,7 +136,7 @@ simd fn move_keys(from: [Bucket], edit to: [Bucket]) {
 // Whether an entry before this one has the same fingerprint.
 pub spec fn is_repeated(entries: [Entry], entry: Entry) -> Bool {
   any earlier in entries {
-    earlier.position < entry.position and earlier.value == entry.value
+    earlier.position < entry.position and earlier.fingerprint() == entry.fingerprint()
   }
 }
 
@@ -144,14 +144,16 @@ pub spec fn is_repeated(entries: [Entry], entry: Entry) -> Bool {
 // fingerprint.
 pub spec fn is_paired(entries: [Entry], found: [Entry], entry: Entry) -> Bool {
   any suspect in found {
-    suspect.position == entry.position and suspect.value > 0 and any original in entries {
-      original.position == entry.position - suspect.value and original.value == entry.value
+    suspect.position == entry.position and suspect.distance() > 0 and any original in entries {
+      original.position == entry.position - suspect.distance()
+        and original.fingerprint() == entry.fingerprint()
     }
   }
 }
 
-// Moves the suspects to the start of `entries`, and returns how many there are. It replaces
-// `rejected` with the entries whose fingerprints don't fit.
+// Takes entries with fingerprints, overwrites the first ones with the suspects and their distances,
+// and returns how many those are. It replaces `rejected` with the entries whose fingerprints don't
+// fit.
 pub simd fn Originals.sift_block(
   edit self,
   edit entries: [Entry],
@@ -180,11 +182,11 @@ pub simd fn Originals.sift_block(
       and if is_rising(now.seen) { now.fits(buckets) }
 
     if entries.get(index + lookahead) is some(soon) {
-      buckets.prefetch(home(buckets.size, u64(soon.value) + 1))
+      buckets.prefetch(home(buckets.size, u64(soon.fingerprint()) + 1))
     }
 
-    Entry { position, value } = entries[index]
-    key = u64(value) + 1
+    (position, fingerprint) = (entries[index].position, entries[index].fingerprint())
+    key = u64(fingerprint) + 1
     (at, slot) = place_of(buckets, key)
     is_new = buckets[at].keys[slot] == 0
     prove if is_new {
@@ -194,7 +196,7 @@ pub simd fn Originals.sift_block(
     }
 
     if used == limit and is_new {
-      rejected.push(Entry { position, value })
+      rejected.push(Entry.with_fingerprint(position, fingerprint))
 
       // The table lacks this key, so it still fits its history once the entry is turned away.
       proof rejecting_fits(now, buckets, given[index])
@@ -202,7 +204,7 @@ pub simd fn Originals.sift_block(
       continue
     }
 
-    entries[count] = Entry { position, value: position - buckets[at].positions[slot] }
+    entries[count] = Entry.with_distance(position, position - buckets[at].positions[slot])
     spec before = buckets
     store(edit buckets, at, slot, key, position)
     spec suspects = entries[count..count + Int(not is_new)]

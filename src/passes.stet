@@ -72,7 +72,7 @@ fn find_suspects(input: Input, spill: Spill, plan: Plan, seed: u64) -> (List<Run
       every position in 0..input.size {
         if input.is_boundary(contents, position) and input.is_repeat(contents, position) {
           any suspect in all_entries(result.0) {
-            suspect.position == position and suspect.value > 0
+            suspect.position == position and suspect.distance() > 0
           }
         }
       }

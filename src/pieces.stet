@@ -10,14 +10,14 @@ const lookahead = 6
 // A piece has 2 to the power of this many bytes, unless it's the last.
 pub type PieceBits = Int where 0 <= it <= 30
 
-// A piece that hasn't been read yet. It has the suspects that start in it, in no order, and their
-// values are the distances back to their originals.
+// A piece that hasn't been read yet. It has the suspects that start in it, in no order, each
+// with its distance.
 pub data Span { start: Size, end: Size, suspects: List<Entry> }
 
 spec fn are_distinct(suspects: [Entry]) -> Bool {
   every a in suspects {
     every b in suspects {
-      if a.position == b.position { a.value == b.value }
+      if a.position == b.position { a.distance() == b.distance() }
     }
   }
 }
@@ -136,7 +136,7 @@ pub fn Piece.read(input: Input, span: Span, take window: Window, edit space: Wor
   // No suspect is left out, or given another original.
   claim if succeeds and are_distinct(span.suspects) {
     every suspect in span.suspects {
-      if suspect.value > 0 { result.pairs(suspect.position, suspect.value) }
+      if suspect.distance() > 0 { result.pairs(suspect.position, suspect.distance()) }
     }
   }
 
@@ -174,7 +174,8 @@ spec fn record_offset(ends: [u32], index: Int) -> Int {
 
 spec fn is_placed(suspect: Entry, start: Int, ends: [u32], distances: [Size]) -> Bool {
   any index in 0..distances.size {
-    start + record_offset(ends, index) == suspect.position and distances[index] == suspect.value
+    start + record_offset(ends, index) == suspect.position
+      and distances[index] == suspect.distance()
   }
 }
 
@@ -193,7 +194,7 @@ fn place_suspects(span: Span, terminators: Terminators, edit distances: List<Siz
   for suspect in span.suspects {
     offset = suspect.position - span.start
     index = if offset == 0 { 0 } else { (terminators.index_of(offset - 1) else return false) + 1 }
-    places[index] = suspect.value
+    places[index] = suspect.distance()
   }
 
   true

@@ -17,8 +17,25 @@ pub const word_value_bits = 64 - gap_bits
 const value_limit = 1 << word_value_bits
 const escape = u64.max_value()
 
-// Where a record starts, and one fact about it. Each pass says what its values mean.
+// Where a record starts, and one number about it. The first pass gives every record an entry with
+// its fingerprint, and the second gives each suspect one with its distance. They share a type
+// because runs store both alike, and the hash table turns one into the other in place. Only code
+// that stores entries says `value`, and the rest uses the names below.
 pub data Entry { position: Size, value: Size }
+
+pub inline fn Entry.with_fingerprint(position: Size, fingerprint: Size) -> Entry {
+  Entry { position, value: fingerprint }
+}
+
+pub inline fn Entry.with_distance(position: Size, distance: Size) -> Entry {
+  Entry { position, value: distance }
+}
+
+// In a partition, this lacks the bits that chose the partition.
+pub inline fn Entry.fingerprint(self) -> Size { @value }
+
+// How far before a suspect its original starts.
+pub inline fn Entry.distance(self) -> Size { @value }
 
 // No entry crosses from one block to the next. The last, unfilled block stays in memory as `tail`,
 // so a short run never touches the disk. Reading a run frees its blocks, so don't read a copy too.

@@ -12,8 +12,8 @@ const overflow_bits = 4
 
 pub type PartitionBits = Int where 0 <= it <= 8
 
-// Divides entries by the low bits of their values, which are fingerprints. Those bits are the same
-// throughout a partition, so only the rest are stored.
+// Divides entries by the low bits of their fingerprints. Those bits are the same throughout a
+// partition, so only the rest are stored.
 pub type Partitions {
   bits: PartitionBits,
   runs: List<Run>,
@@ -34,8 +34,8 @@ pub spec fn entries_of_all(segments: [Partitions]) -> [Entry] {
 // What one partition gets of these entries.
 spec fn share(entries: [Entry], bits: PartitionBits, index: Int) -> [Entry] {
   entries
-    .filter(entry => split(entry.value, bits).0 == index)
-    .map(entry => Entry { position: entry.position, value: split(entry.value, bits).1 })
+    .filter(entry => split(entry.fingerprint(), bits).0 == index)
+    .map(entry => Entry.with_fingerprint(entry.position, split(entry.fingerprint(), bits).1))
 }
 
 // Whether each entry with a repeated fingerprint has a suspect in `found`.
@@ -64,8 +64,8 @@ pub fn Partitions.add_all(edit self, spill: Spill, entries: [Entry]) {
       run.entries == (old @runs)[index].entries + share(entries[..done], bits, index)
     }
 
-    (index, rest) = split(entry.value, bits)
-    runs[index].push(spill, Entry { position: entry.position, value: rest })
+    (index, rest) = split(entry.fingerprint(), bits)
+    runs[index].push(spill, Entry.with_fingerprint(entry.position, rest))
   }
 
   @entries = proof_only(@entries + entries)
@@ -166,9 +166,9 @@ fn split(fingerprint: Size, bits: PartitionBits) -> (Size, Size) {
   (fingerprint & ((1 << bits) - 1), fingerprint >> bits)
 }
 
-// Returns a partition's suspects. The value of each is the distance back to its original, which is
-// the latest earlier record with its fingerprint. That's nearer than the first, so originals are
-// closer together. The partition's runs are in position order, so nothing is sorted.
+// Returns a partition's suspects. Each has the distance back to its original, which is the latest
+// earlier record with its fingerprint. That's nearer than the first, so originals are closer
+// together. The partition's runs are in position order, so nothing is sorted.
 pub fn find(spill: Spill, take partition: List<Run>, max_slots: SlotCount) -> Run {
   // Every repeat is found, however often the table overflows.
   claim if succeeds and blocks_read_back() and is_rising(all_entries(partition)) {

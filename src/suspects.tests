@@ -9,9 +9,9 @@ fn expect_plain_suspects(fingerprints: [Size], bits: PartitionBits, max_slots: S
   spill = Spill.create(".", 40)
   var partitions = Partitions(bits), expected = List<Entry>()
   for position, fingerprint in fingerprints {
-    partitions.add_all(spill, [Entry { position, value: fingerprint }])
+    partitions.add_all(spill, [Entry.with_fingerprint(position, fingerprint)])
     if fingerprints[..position].find_last(fingerprint) is some(latest) {
-      expected.push(Entry { position, value: position - latest })
+      expected.push(Entry.with_distance(position, position - latest))
     }
   }
 

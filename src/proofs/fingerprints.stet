@@ -128,9 +128,8 @@ proof fn record_ends(scheme: Scheme, input: Input, record: OpenRecord, bytes: [u
     if record.is_from(key, input, contents)
         and is_in_one_record(input, contents, record.hashed_to, bytes)
         and input.is_boundary(contents, end) {
-      scheme.entries(input, contents, record.position, end) == [
-        Entry { position: record.position, value: scheme.shorten(key.hash(record.state, bytes)) },
-      ]
+      scheme.entries(input, contents, record.position, end)
+        == [Entry.with_fingerprint(record.position, scheme.shorten(key.hash(record.state, bytes)))]
     }
   }
 

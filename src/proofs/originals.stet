@@ -1,7 +1,7 @@
 // Why the hash table misses no repeat.
 part of originals
 
-spec fn key_of(entry: Entry) -> u64 { u64(entry.value) + 1 }
+spec fn key_of(entry: Entry) -> u64 { u64(entry.fingerprint()) + 1 }
 
 spec fn stores(buckets: [Bucket], key: u64, position: Int) -> Bool {
   key != 0 and any bucket in buckets {
@@ -134,8 +134,8 @@ proof fn storing_fits(
   require if has_key(before, key_of(entry)) {
     any suspect in suspects {
       suspect.position == entry.position
-        and stores(before, key_of(entry), suspect.position - suspect.value)
-        and suspect.value <= suspect.position
+        and stores(before, key_of(entry), suspect.position - suspect.distance())
+        and suspect.distance() <= suspect.position
     }
   } else {
     past.rejected.is_empty()

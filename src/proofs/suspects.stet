@@ -13,9 +13,9 @@ proof fn partitions_keep_repeats_together(entries: [Entry], bits: PartitionBits,
   prove every entry in entries {
     if is_repeated(entries, entry) { is_paired(entries, found, entry) }
   } by {
-    (index, rest) = split(entry.value, bits)
+    (index, rest) = split(entry.fingerprint(), bits)
     own = share(entries, bits, index)
-    stored = Entry { position: entry.position, value: rest }
+    stored = Entry.with_fingerprint(entry.position, rest)
     prove is_rising(own)
 
     prove own.has(stored) and is_repeated(own, stored)
