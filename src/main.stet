@@ -5,8 +5,9 @@ import io
 import settings
 import sockets
 import ./formats { Delimiter }
+import ./guard
 import ./input { Input, UnclosedQuote }
-import ./output { Destination, Outbox }
+import ./output { Outbox }
 import ./passes { Summary }
 import ./plan { Budget, Plan, checkpoint_bits, chunk_size, memory_per_core }
 import ./survivors { Selection }
@@ -77,47 +78,15 @@ DelimiterOption is FromText {
   }
 }
 
-data WritesIntoInput {}
 data IsUtf16 {}
 
-fn are_same_file(first: io.Stat?, second: io.Stat?) -> Bool {
-  first is some(a) and second is some(b) and a.is_same_file(b)
-}
+fn open_input(options: Options) -> Input {
+  claim if succeeds { result.format is :lines(_) }
 
-fn open(options: Options) -> (Input, Destination) {
-  claim if succeeds { result.0.format is :lines(_) }
-
-  // OUT is looked at first, or a file that then took the input's name would pass for another one.
-  old_output = if options.out is some(out) { io.stat(out.path()) } else { none }
   terminator: u8 = if options.zero_terminated { 0 } else { '\n' }
   input = Input.open(options.file.path(), terminator, chunk_size)
   if not options.zero_terminated and input.has_utf16_mark() { fail IsUtf16 {} }
-  destination = choose_destination(options.out?.path(), old_output, input.opened_as)
-  if options.dropped and is_over_input(destination, input) { fail WritesIntoInput {} }
-  (input, destination)
-}
-
-// A list that replaced the input would lose every record that has no repeat. OUT is looked at
-// again, in case a new file took both its name and the input's just before the input was opened.
-fn is_over_input(destination: Destination, input: Input) -> Bool {
-  match destination {
-    :standard_output => false
-    :named(path) => are_same_file(io.stat(path), input.opened_as)
-    :in_place(_, _) => true
-  }
-}
-
-fn choose_destination(out: Path?, old_output: io.Stat?, source: io.Stat) -> Destination {
-  // The system can hand a program a stream that it may write to, but not look up. The limits in
-  // package.stet mustn't deny this, or the input would pass for another file.
-  stdout = io.stat("/dev/stdout") catch io.Error { reason: :denied, .. } { none }
-  match out {
-    none if are_same_file(stdout, source) => fail WritesIntoInput {}
-    none => :standard_output
-    some(path) if are_same_file(old_output, source) => :in_place(path, source)
-    some(_) if are_same_file(old_output, stdout) and stdout?.kind != :file => :standard_output
-    some(path) => :named(path)
-  }
+  input
 }
 
 fn run(options: Options) -> Summary {
@@ -143,7 +112,8 @@ fn run(options: Options) -> Summary {
   claim before output.write(to, _, _) { not (options.dropped and to is :in_place(_, _)) }
 
   cores.at_most(options.memory.bytes / memory_per_core)
-  (file, destination) = open(options)
+  selection: Selection = if options.dropped { :drops } else { :survivors }
+  (file, destination) = guard.open(options.out?.path(), selection, () => open_input(options))
   plan = Plan.within_memory(options.memory.bytes, cores.count(), file.size)
   input = if options.csv {
     bits = checkpoint_bits(options.memory.bytes, file.size)
@@ -152,7 +122,6 @@ fn run(options: Options) -> Summary {
     file
   }
 
-  selection: Selection = if options.dropped { :drops } else { :survivors }
   temp_folder = options.temp_dir?.path() else io.temp_folder()
 
   // With a known seed, a file could be crafted to crowd one part of a hash table.
@@ -173,24 +142,12 @@ fn print_stats(summary: Summary) {
   io.print_error("temporary bytes: {summary.temporary_bytes}")
 }
 
-// If either can't be looked up, the run goes on, and says what's wrong with the input.
-fn is_standard_error(file: Path) -> Bool {
-  stat = io.stat(file) catch _ { none }
-  stat?.kind == :file and are_same_file(stat, io.stat("/dev/stderr") catch _ { none })
-}
-
 fn run_and_report(options: Options) -> u8 {
-  // Any message would change the input, even one that said so.
-  if is_standard_error(options.file.path()) { return 1 }
+  if guard.is_standard_error(options.file.path()) { return 1 }
 
   summary = run(options) catch failure {
     return match failure {
-      WritesIntoInput(_) if options.dropped => io.report(
-        1,
-        "keepfirst: the output is the input. With --dropped, it has to be another file",
-      )
-      WritesIntoInput(_) =>
-        io.report(1, "keepfirst: standard output is the input. To replace the input, use --out")
+      guard.Refusal(refusal) => io.report(1, "keepfirst: {refusal.message}")
       IsUtf16(_) =>
         io.report(1, "keepfirst: the input is UTF-16. Convert it to UTF-8 first, as iconv does")
       UnclosedQuote(e) => io.report(1, "keepfirst: unclosed quote on line {e.line}")
