@@ -6,10 +6,11 @@
 //
 // That goes by the regions that the originals are in, and not by where most of them are. However
 // many share a read, as those of blank lines do, they don't make the rest any cheaper.
+import ./costs { cheap_gap }
 import ./input { Input }
-import ./pieces { PieceBits, Span, Spans }
+import ./layout { Layout, RegionBits }
+import ./pieces { Span, Spans }
 import ./spill { Spill }
-import ./verify { RegionBits, cheap_gap }
 
 const sample_size = 1024
 const tally_count = 64
@@ -19,11 +20,6 @@ const cheap_regions = 16
 
 // A held suspect can have a stretch and an extent, and has another stretch while it's compared.
 const memory_per_suspect = 40
-
-// Offsets within a batch have 32 bits.
-pub type BatchMemory = Size where it <= 1 << 31
-
-pub data Layout { piece_bits: PieceBits, region_bits: RegionBits, batch_memory: BatchMemory }
 
 pub data Job { span: Span, is_held: Bool }
 

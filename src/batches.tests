@@ -1,5 +1,6 @@
 import system { FakeDisk }
 import ./helpers { input_of, run_of, suspect_of }
+import ./layout { BatchMemory }
 import ./spill { BlockPool, Blocks }
 
 with Blocks = BlockPool(), Fs, Disk, FileInfo, FileControl = FakeDisk.new()

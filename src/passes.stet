@@ -1,8 +1,9 @@
 // Runs the passes in order: fingerprint, find suspects, and then check their bytes and copy.
 import cores
-import ./batches { Job, Layout, Schedule }
+import ./batches { Job, Schedule }
 import ./fingerprints { Scheme }
 import ./input { Input, Window }
+import ./layout { Layout }
 import ./output
 import ./pieces { Piece, Spans, Workspace }
 import ./plan { Plan }

@@ -1,14 +1,12 @@
 // Cuts the input into pieces, and works out which stretches of each should repeat earlier bytes.
 import ./input { Input, Suspect, Window, read_has_same_ends }
+import ./layout { PieceBits }
 import ./runs { Entry, Reader, Run }
 import ./spill { Spill, blocks_read_back }
 import ./terminators { Terminators }
 
 // How many readers ahead their entries are prefetched.
 const lookahead = 6
-
-// A piece has 2 to the power of this many bytes, unless it's the last.
-pub type PieceBits = Int where 0 <= it <= 30
 
 // A piece that hasn't been read yet. It has the suspects that start in it, in no order, each
 // with its distance.

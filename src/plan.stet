@@ -1,7 +1,7 @@
 // The sizes that the passes work in. No plan changes the output.
-import ./batches { Layout }
 import ./fingerprints { FingerprintBits }
 import ./input { CheckpointBits, ChunkSize }
+import ./layout { Layout }
 import ./originals { SlotCount }
 import ./runs { word_value_bits }
 import ./suspects { PartitionBits }

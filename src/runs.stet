@@ -7,6 +7,7 @@
 // If either doesn't fit, that word is all ones, and the gap and the value follow as a word each.
 part encoding
 
+import ./costs { cache_line }
 import ./spill { Block, Spill, blocks_read_back }
 
 pub const max_entry_size = 24
@@ -61,7 +62,7 @@ pub inline fn Run.push(edit self, spill: Spill, entry: Entry) {
   if gap < gap_mask and entry.value < value_limit {
     if @tail.size + 8 > spill.block_size { @store_tail(spill) }
     @tail.put_le64((u64(entry.value) << gap_bits) | u64(gap))
-    @tail.prefetch(@tail.size + 64)  // Hundreds of runs are written in turn.
+    @tail.prefetch(@tail.size + cache_line)  // Hundreds of runs are written in turn.
   } else {
     if @tail.size + max_entry_size > spill.block_size { @store_tail(spill) }
     put_escaped(edit @tail, gap, entry.value)
@@ -205,7 +206,7 @@ pub fn Reader.next_block(edit self, spill: Spill, edit entries: List<Entry>) -> 
 
 // Starts to fetch the next few entries into the cache.
 pub inline fn Reader.prefetch(self) {
-  for line in 0..3 { @bytes.prefetch(@at + 64 * line) }
+  for line in 0..3 { @bytes.prefetch(@at + cache_line * line) }
 }
 
 // Reads the entries whose positions are below `end`, and adds them to `entries`.

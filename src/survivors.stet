@@ -1,9 +1,10 @@
 // The last pass: a sequential copy of everything that isn't dropped, or else of all that is.
 import ./collisions { Collisions }
+import ./costs { cache_line }
 import ./extents { Extent, are_whole, covers, without }
 import ./input { ChunkSize, Input }
 import ./output
-import ./verify { Checked, cache_line }
+import ./verify { Checked }
 
 // A piece has left this core's cache, if it was ever there, so what's copied is fetched early.
 const prefetch_distance = 8

@@ -3,22 +3,16 @@ part proofs/verify
 
 import cores
 import masks
-import ./batches { Layout }
+import ./costs { cache_line, cheap_gap }
 import ./extents { Extent, are_whole, covers }
 import ./groups { Groups }
 import ./input {
   Checkpoint, Comparer, Input, Window, each_record_repeats, read_has_same_ends,
   records_start_afresh,
 }
-import ./pieces { Piece, PieceBits, Stretch }
+import ./layout { Layout, PieceBits }
+import ./pieces { Piece, Stretch }
 import ./terminators { Terminators }
-
-// Originals that start in one region of the file can share a read. A region has 2 to the power of
-// this many bytes.
-pub type RegionBits = Int where 0 <= it <= 30
-
-// Reading through a gap of this many bytes costs about as much as another system call.
-pub const cheap_gap = 4096
 
 // The regions are dealt out to lanes in turn, and one core checks each lane of a batch.
 const lane_bits = 6
@@ -26,7 +20,6 @@ const lane_count = 1 << lane_bits
 
 // In the order of their originals, a batch's suspects are scattered, so each is fetched early.
 const prefetch_distance = 12
-pub const cache_line = 64
 
 const vector_size = 32
 const short_size = 256
