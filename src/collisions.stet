@@ -4,9 +4,9 @@
 // identical to its own original, or was a collision too. So it's enough to remember the position of
 // every record that a collision has involved, as the suspect or as the original.
 import sha256
+import ./compare { Mismatch }
 import ./extents { Extent, are_whole, covers }
 import ./input { Comparer, Input, Suspect, Window }
-import ./verify { Mismatch }
 
 pub type Collisions {
   by_digest: Map<u64, List<Size>> = Map(),

@@ -76,16 +76,3 @@ test "a batch finds each record that differs, with one read for each region of o
   // Each piece starts with a suspect, so the byte before it is read too.
   expect Disk.read_at_yielding.calls.size == 2 * 8 + 4
 }
-
-test "a difference in any byte of any length is seen" {
-  for size in 0..=short_size + 2 {
-    var changed = List.filled(size, u8(7))
-    same = copy changed
-    expect are_equal(same, changed)
-    for at in 0..size {
-      changed[at] = 6
-      expect not are_equal(same, changed)
-      changed[at] = 7
-    }
-  }
-}
