@@ -3,6 +3,7 @@ import cores
 import ./batches { Job, Schedule }
 import ./fingerprints { Scheme }
 import ./input { Input, Window }
+import ./lanes { Held, are_ready }
 import ./layout { Layout }
 import ./output
 import ./pieces { Piece, Spans, Workspace }
@@ -11,7 +12,7 @@ import ./runs { Run }
 import ./spill { BlockPool, Blocks, Spill, blocks_read_back }
 import ./survivors { Copier, Selection, Transcript }
 import ./suspects { Partitions, all_entries }
-import ./verify { Checked, Held, are_ready, are_sound }
+import ./verify { Checked, are_sound }
 
 pub data Summary {
   records: Int,
@@ -112,7 +113,7 @@ fn check_and_copy(
     (progress, schedule) = run_to_pause(input, spill, schedule, progress, plan.layout)
     progress.copy_waiting(input, progress.waiting.size)
     if progress.held.is_empty() { return progress.copier }
-    progress.waiting = verify.check_batch(input, progress.held.take(), plan.layout)
+    progress.waiting = lanes.check_batch(input, progress.held.take(), plan.layout)
     progress.waiting.reverse()
   }
 }
@@ -161,7 +162,7 @@ fn run_job(input: Input, job: Job, layout: Layout) -> Outcome {
   var scratch = Spares.take_scratch()
   piece = Piece.read(input, job.span, Spares.take_window(), edit scratch.workspace)
   outcome: Outcome = if job.is_held {
-    :held(verify.hold(input, piece, layout))
+    :held(lanes.hold(input, piece, layout))
   } else {
     :checked(verify.check_alone(input, piece, layout, edit scratch.originals))
   }
