@@ -15,8 +15,25 @@ import ./spill { Spill }
 const sample_size = 1024
 const tally_count = 64
 
+// The next five are rough estimates, which affect only speed and memory.
+
 // A piece that's checked by itself can afford to read this many whole regions.
 const cheap_regions = 16
+
+// It can also afford a read for each suspect, if those cost no more than this many reads of the
+// piece. A piece that repeats in order costs that much: one read for itself, one for its originals.
+const cheap_piece_reads = 2
+
+// It takes this many originals to share a read, so if regions average fewer, some have only one.
+const least_to_share = 2
+
+// Regions share the tallies, so a count of them levels off. Regions that are picked at random fill
+// three quarters of the tallies only once there are more regions than tallies.
+const crowded_tallies = tally_count * 3 / 4
+
+// A batch goes on while one in this many of a span's regions is in its range. That's low because
+// ending too soon costs another sweep, but above none so that a few strays can't prolong it.
+const near_one_in = 8
 
 // A held suspect can have a stretch and an extent, and has another stretch while it's compared.
 const memory_per_suspect = 40
@@ -57,7 +74,7 @@ pub fn Schedule.next(edit self, input: Input, spill: Spill) -> Job? {
 
 // Once nearly all the originals have moved on, as at the next export, there's no sweep to share.
 fn Batch.is_near(self, tallies: [Tally]) -> Bool {
-  8 * tallies.count(tally => @low <= tally.original <= @high) >= tallies.size
+  near_one_in * tallies.count(tally => @low <= tally.original <= @high) >= tallies.size
 }
 
 // About how many of a span's originals are in one region, and where one of them is. Regions share
@@ -83,10 +100,10 @@ fn tally_originals(span: Span, region_bits: RegionBits) -> List<Tally> {
 fn is_scattered(span: Span, tallies: [Tally], region_bits: RegionBits) -> Bool {
   // A span that has few suspects can afford a read for each.
   count = tallies.sum(tally => tally.count)
-  if count * cheap_gap <= 2 * (span.end - span.start) { return false }
+  if count * cheap_gap <= cheap_piece_reads * (span.end - span.start) { return false }
 
   // Either many originals have a region to themselves, or many regions would be read whole.
   region_size = 1 << region_bits
-  tallies.size > min(count / 2, tally_count * 3 / 4)
+  tallies.size > min(count / least_to_share, crowded_tallies)
     or tallies.sum(tally => min(tally.count * cheap_gap, region_size)) > cheap_regions * region_size
 }
