@@ -162,6 +162,6 @@ fn Collisions.find_or_add(
 // The digest only narrows the search, and its cost doesn't matter.
 fn digest_of(input: Input, position: Size) -> u64 {
   var hash = sha256.Sha256(), window = Window()
-  window.each_piece(input, position, bytes => hash.add(bytes))
+  window.each_record_part(input, position, bytes => hash.add(bytes))
   hash.digest().load_le64(0)
 }

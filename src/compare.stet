@@ -205,7 +205,7 @@ fn check_row_starts(input: Input, stretches: [Stretch], from: Checkpoint, edit o
 
   // If there are more checkpoints than originals, most of the bytes needn't be searched.
   if stretches.size < originals.bytes_from(from.position).size >> input.checkpoint_bits {
-    for stretch in stretches { originals.load_record(input, stretch.original) }
+    for stretch in stretches { originals.check_record_start(input, stretch.original) }
     return
   }
 

@@ -124,8 +124,8 @@ pub fn Window.load_padded(
 // The bytes that were read, and then padding, so that vector code can read past their end.
 pub fn Window.padded(self) -> [u8] { @buffer }
 
-// Passes the record at `start` to `visit` in pieces, without its terminator.
-pub fn Window.each_piece(edit self, input: Input, start: Size, visit: fn([u8])) {
+// Passes the record at `start` to `visit` a part at a time, without its terminator.
+pub fn Window.each_record_part(edit self, input: Input, start: Size, visit: fn([u8])) {
   var done: Size = 0, quoting = Quoting.may_open
   loop {
     @reach(input, start + done, input.read_size_after(done))
@@ -181,9 +181,10 @@ pub fn Input.read_size_after(self, done: Size) -> ChunkSize {
 // A record, and the earlier one that it may repeat. Compared with itself, it would be dropped.
 pub data Suspect { position: Size, original: Size } where original < position
 
-// Positions come back from the temporary file, and one that's inside a record could lose a first
-// copy. This reads on from the byte before, so the window is ready for the record itself.
-pub fn Window.load_record(edit self, input: Input, position: Size) {
+// Fails unless a record starts at `position`. Positions come back from the temporary file, and one
+// that's inside a record could lose a first copy. This reads on from the byte before, so the window
+// is ready for the record itself.
+pub fn Window.check_record_start(edit self, input: Input, position: Size) {
   claim every contents: List<u8> {
     if succeeds and input.holds(contents) and (old self).shows(input, contents) {
       @shows(input, contents) and input.is_boundary(contents, position)
@@ -224,8 +225,8 @@ pub fn Comparer.size_if_repeat(edit self, input: Input, suspect: Suspect) -> Siz
     }
   }
 
-  @earlier.load_record(input, suspect.original)
-  @later.load_record(input, suspect.position)
+  @earlier.check_record_start(input, suspect.original)
+  @later.check_record_start(input, suspect.position)
   proof records_start_afresh(input, suspect.original)
   proof records_start_afresh(input, suspect.position)
   input.size_if_identical(suspect.original, edit @earlier, suspect.position, edit @later)

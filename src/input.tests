@@ -27,12 +27,12 @@ test "the end of a longer record is neither an original nor a suspect" {
   }
 }
 
-test "a record's pieces add up to the record" {
+test "a record's parts add up to the record" {
   input = input_of("one\n\nthree", each(1..12))
   var window = Window()
   for (start, record) in [(5, "three"), (0, "one"), (4, "")] {
     var joined = List<u8>()
-    window.each_piece(input, start, piece => joined.extend(piece))
+    window.each_record_part(input, start, bytes => joined.extend(bytes))
     expect joined == record.bytes
   }
 }
@@ -87,5 +87,5 @@ test "a row that no longer ends means that the file changed" {
   io.open_to_write("in").write_at(4, "x")
   var window = Window()
   expect window.record_size(input, 2) fails io.Error { reason: :changed, .. }
-  expect window.each_piece(input, 2, _ => {}) fails io.Error { reason: :changed, .. }
+  expect window.each_record_part(input, 2, _ => {}) fails io.Error { reason: :changed, .. }
 }

@@ -153,7 +153,7 @@ pub fn Piece.read(input: Input, span: Span, take window: Window, edit space: Wor
 
   // Only the byte before the piece can show that a record starts with it. That has a read of its
   // own, since a window just over a power of two would take much more memory.
-  if space.distances[0] > 0 { edge.load_record(input, start) }
+  if space.distances[0] > 0 { edge.check_record_start(input, start) }
 
   ends = space.terminators.offsets()
   piece.stretches = join_stretches(start, ends, space.distances[..ends.size], span.suspects.size)
