@@ -54,7 +54,7 @@ src/passes.stet runs four passes. The first three use all cores, and the last fo
 1. **Fingerprint** (fingerprints.stet). Each record gets a fingerprint of 47 or 48 bits, which goes with its position to one of 128 or 256 partitions.
 2. **Find suspects** (suspects.stet). A hash table (originals.stet) pairs each repeated fingerprint with its original, which is the latest earlier record that has it. What doesn't fit in the table is partitioned again.
 3. **Check** (verify.stet). The suspects are merged into position order a piece of the file at a time (pieces.stet), and their real bytes are compared with their originals'. Neighbors whose originals are neighbors too are compared as one stretch. Pieces whose originals are scattered are held in memory as a batch, and share one sweep over those (batches.stet).
-4. **Copy** (survivors.stet). The pieces' drops (extents.stet) make one rising stream, and the rest of the file is copied, or with `--dropped` the drops themselves. A suspect that differed from its original is first compared with the other records that collided (collisions.stet). A task of its own writes the result (output.stet).
+4. **Copy** (copying.stet). The pieces' drops (extents.stet) make one rising stream, and the rest of the file is copied, or with `--dropped` the drops themselves. A suspect that differed from its original is first compared with the other records that collided (collisions.stet). A task of its own writes the result (output.stet).
 
 With `--csv`, one more pass comes first, on all cores (rows.stet). It notes in memory whether the file is inside a quoted field at checkpoints, which are 2 KB apart if the budget allows. The other passes start their reads from those, and follow the quotes 64 bytes at a time (formats.stet, quoting.stet).
 
@@ -90,7 +90,7 @@ The proofs are of the code that main runs, for any input and options. They're ab
 
 Both hold even if fingerprints collide, or the temporary file gives back wrong bytes. That's because each run compares the input's own bytes, and checks that both positions start records and that the original comes first. If they don't, the run fails.
 
-src/records.stet defines a record and a repeat for the proofs. With `--csv` a record is a row, by the byte-by-byte rule of `Format.step` in formats.stet, so a line inside a quoted field never counts as a record.
+src/proofs/records.stet defines a record and a repeat for the proofs. With `--csv` a record is a row, by the byte-by-byte rule of `Format.step` in formats.stet, so a line inside a quoted field never counts as a record.
 
 **Every repeat becomes a suspect** (`find_suspects` in passes.stet), provided that the temporary file gives back what was stored. That covers the first two passes. Some steps of the last two have proofs of their own, but it isn't proved that every suspect is then checked, or that every repeat is dropped or listed.
 
@@ -100,7 +100,7 @@ Also proved:
 - A file that's read as CSV and ends inside a quoted field gives no output, and no other file is said to have an unclosed quote.
 - Without `-z`, none of a file that starts with UTF-16's mark is printed or saved. The message, that `--out` is left alone, and that no other file is refused as UTF-16 are only tested.
 - The list takes the result's place just when `--dropped` is given, and isn't saved if OUT is found to be the input. Finding that out is only tested.
-- A result and a list that are made from the same drops add up to the file's size (`sizes_add_up` in survivors.stet). That two runs find the same drops is only tested.
+- A result and a list that are made from the same drops add up to the file's size (`sizes_add_up` in copying.stet). That two runs find the same drops is only tested.
 - The passes write to no file but the temporary one, and are never given a block of it that's still in use.
 - The last check before `--out` replaces the input comes after the result is on the disk, and passes only if the name still leads to the same file, with the same size and time. That every such run makes the check is only tested.
 - The sizes that are planned for the tables, the pieces, a batch and the checkpoints each fit in `--memory`. Their total, and what a run really takes, are only tested.

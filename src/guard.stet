@@ -1,9 +1,9 @@
 // The rule against writing into the input: a run changes it only if --out names it, and never with
 // --dropped. Files are compared by what they are, and not by their names, so no link gets past it.
 import io
+import ./copying { Selection }
 import ./input { Input }
 import ./output { Destination }
-import ./survivors { Selection }
 
 pub table Refusal           | message: LogLine {
   result_printed_into_input | "standard output is the input. To replace the input, use --out"

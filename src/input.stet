@@ -1,5 +1,5 @@
 // Reads the records of the input file by position, without ever holding a whole one.
-part records, rows
+part proofs/records, rows
 
 import io
 import ./formats { Delimiter, Format, part_has_same_quoting }

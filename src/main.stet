@@ -4,13 +4,13 @@ import cores
 import io
 import settings
 import sockets
+import ./copying { Selection }
 import ./formats { Delimiter }
 import ./guard
 import ./input { Input, UnclosedQuote }
 import ./output { Outbox }
 import ./passes { Summary }
 import ./plan { Budget, Plan, checkpoint_bits, chunk_size, memory_per_core }
-import ./survivors { Selection }
 
 // All of the output comes from the function whose claims say what it is.
 claim never uses output.send except [passes.keep_first]

@@ -1,6 +1,7 @@
 // Runs the passes in order: fingerprint, find suspects, and then check their bytes and copy.
 import cores
 import ./batches { Job, Schedule }
+import ./copying { Copier, Selection, Transcript }
 import ./fingerprints { Scheme }
 import ./input { Input, Window }
 import ./lanes { Held, are_ready }
@@ -10,7 +11,6 @@ import ./pieces { Piece, Spans, Workspace }
 import ./plan { Plan }
 import ./runs { Run }
 import ./spill { BlockPool, Blocks, Spill, blocks_read_back }
-import ./survivors { Copier, Selection, Transcript }
 import ./suspects { Partitions, all_entries }
 import ./verify { Checked, are_sound }
 
@@ -51,7 +51,7 @@ pub fn keep_first(
   // Nothing goes to the output but what's in the transcript, and only the temporary file is
   // written.
   claim Copier.new.calls.size <= 1
-  claim never uses output.Outbox except [survivors.BlockSender.flush]
+  claim never uses output.Outbox except [copying.BlockSender.flush]
   claim never uses files except [files.read, Spill.create, Spill.store]
 
   with Blocks = BlockPool(), Spares = SparePool {} {

@@ -5,7 +5,7 @@
 //   high 40 bits  its value
 //
 // If either doesn't fit, that word is all ones, and the gap and the value follow as a word each.
-part encoding
+part proofs/encoding
 
 import ./costs { cache_line }
 import ./spill { Block, Spill, blocks_read_back }

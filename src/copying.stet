@@ -144,12 +144,13 @@ pub fn Copier.finish(take self, input: Input) -> ProofOnly<Transcript> {
 
 fn Copier.copy_selected(edit self, input: Input, piece: Checked, drops: [Extent]) {
   match @selection {
-    :survivors => @copy_past(input, piece, drops)
+    :survivors => @copy_survivors(input, piece, drops)
     :drops => @copy_drops(input, piece, drops)
   }
 }
 
-fn Copier.copy_past(edit self, input: Input, piece: Checked, drops: [Extent]) {
+// Copies what's between the drops, and `copy_drops` copies the rest.
+fn Copier.copy_survivors(edit self, input: Input, piece: Checked, drops: [Extent]) {
   proved require @selection == :survivors
   claim if succeeds { @drops == old @drops + drops }
   claim every contents: List<u8> {
