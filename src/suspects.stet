@@ -111,7 +111,9 @@ spec fn are_searched_but(partitions: [List<Run>], left: [List<Run>], found: [Run
     and every partition in partitions[left.size..] { is_searched(partition, found) }
 }
 
-// It also returns the partitions that are left, of which there are none.
+// It also returns the partitions that are left, which is always an empty list, for the sake of
+// the proof. A fold takes no invariant, so the claim has to serve as one, and hold partway through
+// too. It can only do that by naming the partitions that are yet to be searched.
 fn find_in_each(
   spill: Spill,
   take partitions: List<List<Run>>,
