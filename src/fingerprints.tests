@@ -1,8 +1,9 @@
 import system { FakeDisk }
 import ./helpers {
-  CsvLetter, Letter, closed, entries_of, hash_of, input_of, plain_csv, rows_of, spell, spell_csv,
+  CsvLetter, Letter, closed, entries_of, hash_of, input_of, rows_of, spell, spell_csv,
 }
 import ./input { ChunkSize }
+import ./plain { plain_csv }
 import ./spill { BlockPool, Blocks }
 
 with Blocks = BlockPool(), Fs, Disk, FileInfo, FileControl = FakeDisk.new()

@@ -1,5 +1,6 @@
 import random
-import ./helpers { CsvLetter, plain_csv, spell_csv }
+import ./helpers { CsvLetter, spell_csv }
+import ./plain { plain_csv }
 
 const commas = Format.csv(',')
 

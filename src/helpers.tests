@@ -5,6 +5,7 @@ import ./hashing { HashKey, hash_block, initial_state }
 import ./input { CheckpointBits, ChunkSize, Input, Window }
 import ./output { Message }
 import ./pieces { Piece, Span, Workspace }
+import ./plain { plain_csv }
 import ./runs { Entry, Run }
 import ./spill { Spill }
 
@@ -26,6 +27,11 @@ pub table CsvLetter | byte: u8 {
 }
 
 pub fn spell_csv(letters: [CsvLetter]) -> List<u8> { letters.map(letter => letter.byte) }
+
+// Adds a quote at the end, if one is missing.
+pub fn closed(contents: [u8]) -> List<u8> {
+  concat([contents, if plain_csv(contents).unclosed_line is none { "" } else { "\"" }])
+}
 
 pub fn input_of(contents: [u8], chunk_size: ChunkSize) -> Input {
   io.save("in", contents, durable: false)
@@ -76,90 +82,4 @@ pub fn entries_of(spill: Spill, take run: Run) -> List<Entry> {
   var reader = run.into_reader(), entries = List<Entry>()
   while reader.next(spill) is some(entry) { entries.push(entry) }
   entries
-}
-
-// The spec, in the slow and obvious way. It calls nothing of the program's.
-pub fn plain_keep_first(contents: [u8], terminator: u8 = '\n') -> List<u8> {
-  var seen = Set<List<u8>>(), output = List<u8>()
-  for line in contents.split_inclusive(terminator) {
-    (record, _) = line.cut(terminator)
-    if not seen.has(record) { output.extend(line) }
-    seen.add(record)
-  }
-
-  output
-}
-
-// The rows have their newlines. If a quote is never closed, the last row is all that's left.
-pub data PlainCsv { rows: List<List<u8>> = [], unclosed_line: Int? = none }
-
-// The rules for rows, a field at a time. This too calls nothing of the program's.
-pub fn plain_csv(contents: [u8], delimiter: u8 = ',') -> PlainCsv {
-  var csv = PlainCsv {}, row_start = 0, at = 0
-  while at < contents.size {
-    if contents[at] == '"' {
-      at = plain_closing_quote(contents, at) else {
-        csv.unclosed_line = 1 + contents[..at].count(byte => byte == '\n')
-        break
-      }
-    }
-
-    while at < contents.size and contents[at] != delimiter and contents[at] != '\n' { at += 1 }
-    if contents.get(at) == '\n' {
-      csv.rows.push(contents[row_start..=at])
-      row_start = at + 1
-    }
-
-    at += 1
-  }
-
-  if row_start < contents.size { csv.rows.push(contents[row_start..]) }
-  csv
-}
-
-fn plain_closing_quote(contents: [u8], opening: Int) -> Int? {
-  var at = opening + 1
-  while at < contents.size {
-    if contents[at..].starts_with(`""`) {
-      at += 2
-    } else if contents[at] == '"' {
-      return at
-    } else {
-      at += 1
-    }
-  }
-
-  none
-}
-
-// Adds a quote at the end, if one is missing.
-pub fn closed(contents: [u8]) -> List<u8> {
-  concat([contents, if plain_csv(contents).unclosed_line is none { "" } else { "\"" }])
-}
-
-pub fn plain_keep_first_rows(contents: [u8], delimiter: u8 = ',') -> List<u8> {
-  var seen = Set<List<u8>>(), output = List<u8>()
-  for row in plain_csv(contents, delimiter).rows {
-    record = row.strip_suffix("\n") else row[..]
-    if not seen.has(record) { output.extend(row) }
-    seen.add(record)
-  }
-
-  output
-}
-
-// What --dropped lists: every copy but the first. The records are given with their terminators.
-pub fn plain_repeats(records: [List<u8>], terminator: u8 = '\n') -> List<u8> {
-  var copies = Map<List<u8>, Int>(), list = List<u8>()
-  for whole in records {
-    record = whole.strip_suffix([terminator]) else whole[..]
-    copies.increment(record)
-    if copies[record] > 1 { list.extend(whole) }
-  }
-
-  list
-}
-
-pub fn plain_lines(contents: [u8], terminator: u8 = '\n') -> List<List<u8>> {
-  contents.split_inclusive(terminator).map(line => copy line)
 }

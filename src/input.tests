@@ -1,5 +1,6 @@
 import system { FakeDisk }
-import ./helpers { CsvLetter, input_of, plain_csv, rows_of, spell_csv }
+import ./helpers { CsvLetter, input_of, rows_of, spell_csv }
+import ./plain { plain_csv }
 
 with Fs, Disk, FileInfo, FileControl = FakeDisk.new()
 

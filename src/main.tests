@@ -7,7 +7,7 @@ import server/scenarios {
   CommandResult, check_all_or_nothing, check_concurrent, main_host, read_file, run_command,
   start_command, write_file,
 }
-import ./helpers { plain_keep_first, plain_lines, plain_repeats }
+import ./plain { plain_keep_first, plain_lines, plain_repeats }
 
 fn with_tool(scene: fn()) {
   scenarios.run(main, autostart: false, files: [("in", "b\na\nb\nc\na\n"), ("out", "old")], scene)
@@ -58,7 +58,8 @@ test "any bytes match the plain version" (bytes: List<u8>, is_zero: Bool) with s
   contents = concat([bytes, "\n\0", bytes, "\0\n", bytes])
   with_tool(() => {
     write_file("in", contents)
-    expected = plain_keep_first(contents, if is_zero { 0 } else { '\n' })
+    terminator: u8 = if is_zero { 0 } else { '\n' }
+    expected = plain_keep_first(plain_lines(contents, terminator), terminator)
     expect_saved(if is_zero { "in -z -o out" } else { "in -o out" }, contents, expected)
   })
 }
@@ -179,7 +180,8 @@ test "a run in place loses no change to its input, until its last instant" with 
         losses += 1
       } else {
         expect left == change.of_result
-          or scenarios.read_file_bytes("in") == change.of_input.map(text => plain_keep_first(text))
+          or scenarios.read_file_bytes("in")
+            == change.of_input.map(text => plain_keep_first(plain_lines(text)))
       }
     }
 
@@ -402,7 +404,8 @@ test "only UTF-16's whole mark is refused, at the very start, and not with -z" w
     for contents in [start, concat([start, marks, marks, marks])] {
       write_file("in", contents)
       write_file("out", "old")
-      expect_saved("{option} in -o out", contents, plain_keep_first(contents, terminator))
+      expected = plain_keep_first(plain_lines(contents, terminator), terminator)
+      expect_saved("{option} in -o out", contents, expected)
     }
   })
 }

@@ -3,24 +3,39 @@ import random
 import system { FakeDisk }
 import ./fingerprints { FingerprintBits }
 import ./helpers {
-  CsvLetter, Letter, closed, input_of, plain_csv, plain_keep_first, plain_keep_first_rows,
-  plain_lines, plain_repeats, roomy_outbox, rows_of, run_of, sent_bytes, spell, spell_csv,
+  CsvLetter, Letter, closed, input_of, roomy_outbox, rows_of, run_of, sent_bytes, spell, spell_csv,
   suspect_of,
 }
 import ./input { CheckpointBits, ChunkSize }
 import ./output { Outbox }
+import ./plain { plain_csv, plain_keep_first, plain_lines, plain_repeats }
 import ./runs { Entry }
 
 with Outbox = roomy_outbox(), Fs, Disk, FileInfo, FileControl = FakeDisk.new()
 
+// What kind of records a test's file has, and in what sizes it's read.
+type Reading = lines(ChunkSize) | rows(ChunkSize, CheckpointBits)
+
+fn Reading.plain_records(self, contents: [u8]) -> List<List<u8>> {
+  match self {
+    :lines(_) => plain_lines(contents)
+    :rows(_, _) => plain_csv(contents).rows
+  }
+}
+
 fn run_passes(
   contents: [u8],
   plan: Plan,
-  chunk_size: ChunkSize = 5,
+  reading: Reading = :lines(5),
   seed: u64 = 0,
+  selection: Selection = :survivors,
 ) -> (List<u8>, Summary) {
-  input = input_of(contents, chunk_size)
-  summary = keep_first_of(input, contents, plan, seed)
+  input = match reading {
+    :lines(chunk_size) => input_of(contents, chunk_size)
+    :rows(chunk_size, bits) => rows_of(contents, chunk_size, bits)
+  }
+
+  summary = keep_first_of(input, contents, plan, seed, selection)
   (sent_bytes(), summary)
 }
 
@@ -29,13 +44,34 @@ fn keep_first_of(
   contents: [u8],
   plan: Plan,
   seed: u64,
-  selection: Selection = :survivors,
+  selection: Selection,
 ) -> Summary {
   // The proofs have this as their condition, and would say nothing if real runs didn't meet it.
   // Tests report a part that no run reaches, which is about kinds of read that aren't used here.
   tested claim if succeeds { input.holds(contents) }
 
   keep_first(input, selection, ".", plan, seed)
+}
+
+fn expect_first_copies(contents: [u8], plan: Plan, reading: Reading, seed: u64) {
+  records = reading.plain_records(contents)
+  (output, summary) = run_passes(contents, plan, reading, seed)
+  expect output == plain_keep_first(records)
+  expect summary.records == records.size
+  expect summary.records - summary.dropped == reading.plain_records(output).size
+
+  // A second run removes nothing.
+  expect run_passes(output, plan, reading, seed +% 99).0 == output
+}
+
+fn expect_repeats_listed(contents: [u8], plan: Plan, reading: Reading, seed: u64) {
+  (list, listing) = run_passes(contents, plan, reading, seed, :drops)
+  expect list == plain_repeats(reading.plain_records(contents))
+
+  // The two runs have different seeds, as real ones do.
+  (output, ordinary) = run_passes(contents, plan, reading, seed +% 99)
+  expect list.size + output.size == contents.size
+  expect (listing.records, listing.dropped) == (ordinary.records, ordinary.dropped)
 }
 
 // So small that a few records cross chunks, fill blocks, overflow tables and cross pieces.
@@ -52,21 +88,11 @@ fn tiny_plan(fingerprint_bits: FingerprintBits) -> Plan {
   }
 }
 
-fn expect_first_copies(contents: [u8], plan: Plan, chunk_size: ChunkSize, seed: u64) {
-  (output, summary) = run_passes(contents, plan, chunk_size, seed)
-  expect output == plain_keep_first(contents)
-  expect summary.records == contents.split_inclusive('\n').size
-  expect summary.records - summary.dropped == output.split_inclusive('\n').size
-
-  // A second run removes nothing.
-  expect run_passes(output, plan, chunk_size, seed +% 99).0 == output
-}
-
 test "it matches the plain version, however weak the fingerprints" (
   letters: List<Letter>,
   seed: u64,
 ) {
-  expect_first_copies(spell(letters), tiny_plan(each(0, 2, 48)), 5, seed)
+  expect_first_copies(spell(letters), tiny_plan(each(0, 2, 48)), :lines(5), seed)
 }
 
 fn random_plan(edit rng: random.Rng) -> Plan {
@@ -95,7 +121,7 @@ test "it matches the plain version on shuffled repeats, under any plan" (seed: u
   var rng = random.new(seed)
   plan = random_plan(edit rng)
   contents = shuffled_repeats(edit rng)
-  expect_first_copies(contents, plan, 8 + rng.below(700), seed)
+  expect_first_copies(contents, plan, :lines(8 + rng.below(700)), seed)
 }
 
 test "records that collide with an earlier one still lose their own repeats" {
@@ -109,7 +135,7 @@ test "records that collide with an earlier one still lose their own repeats" {
 test "every order of five records that all collide loses just its repeats" {
   set_time_limit(120s)
   contents = List.filled_by(5, _ => each("", "a", "ba")).join("\n")
-  expect run_passes(contents, tiny_plan(0)).0 == plain_keep_first(contents)
+  expect run_passes(contents, tiny_plan(0)).0 == plain_keep_first(plain_lines(contents))
 }
 
 // Returns what the last passes make of these suspects, or none if they refuse them.
@@ -161,7 +187,7 @@ test "long records spill a few bytes each, and not their contents" {
     output_block_size: 4096,
   }
 
-  (output, summary) = run_passes(contents, plan, 4096)
+  (output, summary) = run_passes(contents, plan, :lines(4096))
   expect output == contents.bytes[..200_000]
   expect 0 < summary.temporary_bytes <= 12 * 300
 }
@@ -181,29 +207,12 @@ test "when the disk fails, so does the run, or else its output is right" {
   })
 }
 
-fn expect_first_rows(
-  contents: [u8],
-  plan: Plan,
-  chunk_size: ChunkSize,
-  bits: CheckpointBits,
-  seed: u64,
-) {
-  summary = keep_first_of(rows_of(contents, chunk_size, bits), contents, plan, seed)
-  output = sent_bytes()
-  expect output == plain_keep_first_rows(contents)
-  expect summary.records == plain_csv(contents).rows.size
-  expect summary.records - summary.dropped == plain_csv(output).rows.size
-
-  // A second run removes nothing.
-  _ = keep_first(rows_of(output, chunk_size, bits), :survivors, ".", plan, seed +% 99)
-  expect sent_bytes() == output
-}
-
 test "rows match the plain version, however weak the fingerprints" (
   letters: List<CsvLetter>,
   seed: u64,
 ) {
-  expect_first_rows(closed(spell_csv(letters + letters)), tiny_plan(each(0, 2, 48)), 5, 2, seed)
+  contents = closed(spell_csv(letters + letters))
+  expect_first_copies(contents, tiny_plan(each(0, 2, 48)), :rows(5, 2), seed)
 }
 
 test "shuffled rows that are also quoted in notes match the plain version, under any plan" (
@@ -215,7 +224,7 @@ test "shuffled rows that are also quoted in notes match the plain version, under
   notes = List.filled_by(20, i => List.filled_by(i, _ => lines[rng.below(5)]).join("\n"))
   rows = notes.flat_map(note => [note, "1,\"{note}\"", "\"{note}\"a\"b"])
   contents = List.filled_by(40, _ => rows[rng.below(rows.size)][..]).join("\n")
-  expect_first_rows(contents, plan, 8 + rng.below(700), 3 + rng.below(7), seed)
+  expect_first_copies(contents, plan, :rows(8 + rng.below(700), 3 + rng.below(7)), seed)
 }
 
 test "a line in a quoted field passes for neither a suspect nor an original" {
@@ -244,29 +253,11 @@ test "a quote that comes or goes after the checkpoints were noted is a change" {
   }
 }
 
-// `records` are the plain version's. The two runs have different seeds, as real ones do.
-fn expect_repeats_listed(input: Input, records: [List<u8>], plan: Plan, seed: u64) {
-  contents = records.flatten()
-  listing = keep_first_of(input, contents, plan, seed, :drops)
-  list = sent_bytes()
-  expect list == plain_repeats(records)
-
-  ordinary = keep_first_of(input, contents, plan, seed +% 99)
-  expect list.size + sent_bytes().size == contents.size
-  expect (listing.records, listing.dropped) == (ordinary.records, ordinary.dropped)
-}
-
 test "the list matches the plain version, however weak the fingerprints" (
   letters: List<Letter>,
   seed: u64,
 ) {
-  contents = spell(letters)
-  expect_repeats_listed(
-    input_of(contents, 5),
-    plain_lines(contents),
-    tiny_plan(each(0, 2, 48)),
-    seed,
-  )
+  expect_repeats_listed(spell(letters), tiny_plan(each(0, 2, 48)), :lines(5), seed)
 }
 
 test "the list of rows matches the plain version, however weak the fingerprints" (
@@ -274,19 +265,14 @@ test "the list of rows matches the plain version, however weak the fingerprints"
   seed: u64,
 ) {
   contents = closed(spell_csv(letters + letters))
-  expect_repeats_listed(
-    rows_of(contents, 5),
-    plain_csv(contents).rows,
-    tiny_plan(each(0, 2, 48)),
-    seed,
-  )
+  expect_repeats_listed(contents, tiny_plan(each(0, 2, 48)), :rows(5, 2), seed)
 }
 
 test "the list of shuffled repeats matches the plain version, under any plan" (seed: u32) {
   var rng = random.new(seed)
   plan = random_plan(edit rng)
   contents = shuffled_repeats(edit rng)
-  expect_repeats_listed(input_of(contents, 8 + rng.below(700)), plain_lines(contents), plan, seed)
+  expect_repeats_listed(contents, plan, :lines(8 + rng.below(700)), seed)
 }
 
 // What can follow each row of an export, and repeats something close by.
@@ -336,7 +322,7 @@ test "whatever repeats close by, shuffled exports take a few sweeps, and not a r
     output_block_size: 4096,
   }
 
-  expect run_passes(contents, plan, 4096).0 == plain_keep_first(contents)
+  expect run_passes(contents, plan, :lines(4096)).0 == plain_keep_first(plain_lines(contents))
 
   // A sweep reads each region once. The passes, the far originals and the close ones get one each.
   expect Disk.read_at_yielding.calls.size <= 3 * (contents.size >> layout.region_bits)
