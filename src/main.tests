@@ -29,14 +29,15 @@ fn stats(records: Int, dropped: Int) -> Text {
   "records: {records}\ndropped: {dropped}\ncollisions: 0\ntemporary bytes: 0\n"
 }
 
-// The run has to save `expected` in out, unless its input starts as UTF-16 does.
-fn expect_saved(arguments: Str, contents: [u8], expected: [u8]) {
-  if contents.be16(0) is some(0xfffe | 0xfeff) and not arguments.contains("-z") {
-    expect run_command(arguments) == failure(utf16_message) and read_file("out") == "old"
-  } else {
-    expect run_command(arguments) == CommandResult {}
-    expect scenarios.read_file_bytes("out") == expected
-  }
+fn expect_saved(arguments: Str, expected: [u8]) {
+  expect run_command("{arguments} -o out") == CommandResult {}
+  expect scenarios.read_file_bytes("out") == expected
+}
+
+fn starts_with_utf16_mark(contents: [u8]) -> Bool { contents.be16(0) is some(0xfffe | 0xfeff) }
+
+fn expect_refused_as_utf16(arguments: Str) {
+  expect run_command("{arguments} -o out") == failure(utf16_message) and read_file("out") == "old"
 }
 
 test "each line comes out once, where it first appears" with scenarios {
@@ -53,14 +54,22 @@ test "each line comes out once, where it first appears" with scenarios {
   })
 }
 
-test "any bytes match the plain version" (bytes: List<u8>, is_zero: Bool) with scenarios {
-  set_time_limit(120s)
+test "the result and the list of any bytes match the plain version" (bytes: List<u8>, is_zero: Bool)
+    with scenarios {
+  set_time_limit(240s)
   contents = concat([bytes, "\n\0", bytes, "\0\n", bytes])
+  (option, terminator) = if is_zero { ("-z", u8(0)) } else { ("", u8('\n')) }
+  records = plain_lines(contents, terminator)
   with_tool(() => {
     write_file("in", contents)
-    terminator: u8 = if is_zero { 0 } else { '\n' }
-    expected = plain_keep_first(plain_lines(contents, terminator), terminator)
-    expect_saved(if is_zero { "in -z -o out" } else { "in -o out" }, contents, expected)
+    if starts_with_utf16_mark(contents) and not is_zero {
+      expect_refused_as_utf16("in")
+      expect_refused_as_utf16("--dropped in")
+    } else {
+      expect_saved("in {option}", plain_keep_first(records, terminator))
+      write_file("out", "old")
+      expect_saved("--dropped {option} in", plain_repeats(records, terminator))
+    }
   })
 }
 
@@ -285,18 +294,6 @@ test "--dropped lists every copy but the first, with its own bytes" with scenari
   })
 }
 
-test "the list of any bytes matches the plain version" (bytes: List<u8>, is_zero: Bool)
-    with scenarios {
-  set_time_limit(120s)
-  contents = concat([bytes, "\n\0", bytes, "\0\n", bytes])
-  (option, terminator) = if is_zero { ("-z", u8(0)) } else { ("", u8('\n')) }
-  with_tool(() => {
-    write_file("in", contents)
-    expected = plain_repeats(plain_lines(contents, terminator), terminator)
-    expect_saved("--dropped {option} in -o out", contents, expected)
-  })
-}
-
 test "--dropped has the counts of an ordinary run" with scenarios {
   with_tool(() => {
     write_file("in", "pear\nfig\nplum\nfig\npear\nkiwi\nfig\n")
@@ -404,8 +401,11 @@ test "only UTF-16's whole mark is refused, at the very start, and not with -z" w
     for contents in [start, concat([start, marks, marks, marks])] {
       write_file("in", contents)
       write_file("out", "old")
-      expected = plain_keep_first(plain_lines(contents, terminator), terminator)
-      expect_saved("{option} in -o out", contents, expected)
+      if starts_with_utf16_mark(contents) and option != "-z" {
+        expect_refused_as_utf16("{option} in")
+      } else {
+        expect_saved("{option} in", plain_keep_first(plain_lines(contents, terminator), terminator))
+      }
     }
   })
 }
