@@ -7,6 +7,8 @@ import itertools
 import os
 import subprocess
 
+from helpers import parse_stats
+
 halves = [bytes(pair) for pair in itertools.product(range(33, 123), repeat=2)]
 
 
@@ -38,11 +40,11 @@ def check(second_copy, memory):
     # A pair comes as A, B, A, B. The last three all differ from their originals, and the first of
     # those has to be kept, and the other two dropped. The second run has just A and B.
     for least_collisions in [3, 1]:
-        result = subprocess.run(command, stderr=subprocess.PIPE, text=True)
+        result = subprocess.run(command, stderr=subprocess.PIPE)
         assert result.returncode == 0, result.stderr
-        stats = dict(line.split(": ") for line in result.stderr.splitlines())
-        assert int(stats["collisions"]) >= least_collisions, stats
-        assert int(stats["records"]) - int(stats["dropped"]) == len(halves) ** 2, stats
+        stats = parse_stats(result.stderr)
+        assert stats["collisions"] >= least_collisions, stats
+        assert stats["records"] - stats["dropped"] == len(halves) ** 2, stats
         assert holds("file", in_order())
 
 

@@ -5,41 +5,37 @@ import os
 import random
 import struct
 import subprocess
+from pathlib import Path
+
+from helpers import parse_stats, right_answers
 
 rng = random.Random(1)
 
 
 def run(source, target, memory, *options):
     command = [os.environ["PROGRAM"], source, "-o", target, "-m", memory, "-T", ".", "--stats"]
-    result = subprocess.run([*command, *options], stderr=subprocess.PIPE, text=True)
+    result = subprocess.run([*command, *options], stderr=subprocess.PIPE)
     assert result.returncode == 0, result.stderr
-    return {name: int(n) for name, n in (line.split(": ") for line in result.stderr.splitlines())}
+    return parse_stats(result.stderr)
 
 
-def check_list(records, memory, ordinary_stats):
-    firsts = {}
-    repeats = (record for at, record in enumerate(records) if firsts.setdefault(record, at) != at)
-    stats = run("in", "list", memory, "--dropped")
-    assert all(stats[name] == ordinary_stats[name] for name in ["records", "dropped"])
-    assert os.path.getsize("out") + os.path.getsize("list") == os.path.getsize("in")
-    with open("list", "rb") as file:
-        assert file.read() == b"".join(record + b"\n" for record in repeats), "the list is wrong"
+def as_lines(records):
+    return b"\n".join([*records, b""])
 
 
-# Compares the output with a dict's keys, checks the list of the rest and that a second run removes
-# nothing, and returns the first run's counts.
+# Checks the output and the list, and that a second run removes nothing. Returns the first run's
+# counts.
 def check(records, memory="64M"):
-    with open("in", "wb") as file:
-        file.write(b"\n".join(records) + b"\n")
-    survivors = dict.fromkeys(records)
-    expected = b"\n".join(survivors) + b"\n"
+    Path("in").write_bytes(as_lines(records))
+    firsts, repeats = right_answers(records)
     stats = run("in", "out", memory)
-    assert (stats["records"], stats["dropped"]) == (len(records), len(records) - len(survivors))
+    assert (stats["records"], stats["dropped"]) == (len(records), len(repeats))
     assert run("out", "again", memory)["dropped"] == 0
-    for name in ["out", "again"]:
-        with open(name, "rb") as file:
-            assert file.read() == expected, f"{name} is wrong"
-    check_list(records, memory, stats)
+    list_stats = run("in", "list", memory, "--dropped")
+    assert all(list_stats[name] == stats[name] for name in ["records", "dropped"])
+    assert os.path.getsize("out") + os.path.getsize("list") == os.path.getsize("in")
+    for name, expected in [("out", firsts), ("again", firsts), ("list", repeats)]:
+        assert Path(name).read_bytes() == as_lines(expected), f"{name} is wrong"
     return stats
 
 

@@ -6,6 +6,8 @@ import os
 import random
 import subprocess
 
+from helpers import parse_stats, right_answers
+
 rng = random.Random(1)
 
 
@@ -22,25 +24,22 @@ def row_of(fields, **dialect):
     return text.getvalue().encode()
 
 
-# Compares the output with a dict's keys, and the list with the rest, on one core and on several,
-# checks that a second run removes nothing, and returns the most temporary space that a run took.
+# Checks the output and the list, on one core and on several, and that a second run removes nothing.
+# Returns the most temporary space that a run took.
 def check(rows, *options):
-    survivors = dict.fromkeys(rows)
-    expected = b"".join(survivors)
-    firsts = {}
-    repeats = b"".join(row for at, row in enumerate(rows) if firsts.setdefault(row, at) != at)
+    firsts, repeats = right_answers(rows)
+    expected = b"".join(firsts)
     spilled = 0
     for memory in ["16M", "48M", "256M"]:
         result = run(b"".join(rows), "-m", memory, *options)
         assert result.returncode == 0, result.stderr
         assert result.stdout == expected, f"the output is wrong with -m {memory}"
-        stats = dict(line.split(": ") for line in result.stderr.decode().splitlines())
-        assert int(stats["records"]) == len(rows)
-        assert int(stats["dropped"]) == len(rows) - len(survivors)
-        spilled = max(spilled, int(stats["temporary bytes"]))
+        stats = parse_stats(result.stderr)
+        assert (stats["records"], stats["dropped"]) == (len(rows), len(repeats))
+        spilled = max(spilled, stats["temporary bytes"])
         listing = run(b"".join(rows), "--dropped", "-m", memory, *options)
         assert listing.returncode == 0, listing.stderr
-        assert listing.stdout == repeats, f"the list is wrong with -m {memory}"
+        assert listing.stdout == b"".join(repeats), f"the list is wrong with -m {memory}"
     assert run(expected, *options).stdout == expected
     return spilled
 

@@ -7,6 +7,8 @@ import subprocess
 import sys
 from pathlib import Path
 
+from helpers import right_answers
+
 COUNTS = Path("/proc/self/io")
 if not COUNTS.exists():
     Path(os.environ["SKIP_FILE"]).write_text("this system doesn't count reads")
@@ -26,11 +28,9 @@ def check(name, rows):
         rng.shuffle(rows)
         lines += b"".join(rows).splitlines(keepends=True)
     Path("in").write_bytes(b"".join(lines))
-    firsts = {}
-    repeats = b"".join(line for at, line in enumerate(lines) if firsts.setdefault(line, at) != at)
-    survivors = b"".join(firsts)
+    firsts, repeats = right_answers(lines)
     for option in ["", "-m 4G", "--csv", "--dropped"]:
-        expected = repeats if option == "--dropped" else survivors
+        expected = b"".join(repeats if option == "--dropped" else firsts)
         before = reads_so_far()
         subprocess.run([os.environ["PROGRAM"], "in", "-o", "out", *option.split()], check=True)
         reads = reads_so_far() - before
