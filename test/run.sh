@@ -41,35 +41,36 @@ ln -s /etc data
 expect_exit 0 "$PROGRAM" data/passwd -T .
 diff users out
 
-# A stream that leads to the input leaves it as it was, whatever its name and size.
+# Tries to write into the input, which is `own`, by each of its names. The arguments are what comes
+# before that name, and part of the message.
+expect_input_kept() {
+  for source in in long; do
+    cat "$source" > own
+    for name in own hard soft; do
+      expect_exit 1 sh -c "\"\$PROGRAM\" $1 $name"
+      expect_text err "$2"
+      cmp "$source" own
+    done
+  done
+}
+
 : > own
 ln own hard
 ln -s own soft
 seq 500000 > long
-for source in in long; do
-  cat "$source" > own
-  for name in own hard soft; do
-    for redirection in '>>' '1<>' '-o /dev/stdout >>' '-o /dev/fd/1 1<>' '-o /dev/fd/3 3>>'; do
-      expect_exit 1 sh -c "\"\$PROGRAM\" own $redirection $name"
-      cmp "$source" own
-    done
-  done
+
+# No stream can change the input, even if the temporary folder is the one that /dev/stdout is in.
+for way in '>>' '1<>' '-T /dev >>'; do
+  expect_input_kept "own $way" 'standard output is the input'
 done
 
-# That holds even if the temporary folder is the one that /dev/stdout is in.
-cat in > own
-expect_exit 1 sh -c '"$PROGRAM" own -T /dev >> own'
-expect_text err 'standard output is the input'
-cmp in own
+for way in '-o /dev/stdout >>' '-o /dev/fd/1 1<>' '-o /dev/fd/3 3>>'; do
+  expect_input_kept "own $way" "it's a pipe or a device"
+done
 
 # Nor can the list go there, even by --out.
-cat in > own
-for name in own hard soft; do
-  for redirection in '-o' '>>' '1<>' '-o /dev/stdout >>' '-o /dev/fd/3 3>>'; do
-    expect_exit 1 sh -c "\"\$PROGRAM\" --dropped own $redirection $name"
-    expect_text err 'it has to be another file'
-    cmp in own
-  done
+for way in '-o' '>>' '1<>' '-o /dev/stdout >>' '-o /dev/fd/3 3>>'; do
+  expect_input_kept "--dropped own $way" 'it has to be another file'
 done
 
 # Such a file says that it's empty, and mustn't be taken at its word.
