@@ -37,6 +37,8 @@ pub fn open<E>(
   (input, destination)
 }
 
+// An OUT such as /dev/stdout that leads to the input counts as in place. Its save then fails, since
+// a stream can't be replaced.
 fn choose_destination(
   out: Path?,
   old_output: io.Stat?,
