@@ -45,7 +45,7 @@ The command is `keepfirst [OPTIONS] FILE`. With no options, each line is a recor
 | `-T`, `--temp-dir DIR` | Where to spill, in place of $TMPDIR or /tmp |
 | `--stats` | Print the counts of records, drops, collisions and temporary bytes to standard error |
 
-FILE is read more than once, so it has to be a regular file, and not a pipe. If it changes during a run, the run fails.
+FILE is read more than once, so it has to be a regular file, and not a pipe. If its size or modification time changes during a run, the run fails with exit code 1.
 
 The exit code is 0 for success, 1 if a file can't be read or written or is refused, and 2 for a wrong command line. If a run fails, discard anything that it has printed. A run whose standard output or standard error is the input, as in `keepfirst FILE >> FILE`, is refused with exit code 1. If it's standard error, there's no message, since that would change the input.
 
@@ -71,7 +71,7 @@ In each of these cases, a run can end with exit code 0 and no warning. The first
 - **An export that was cut short in the middle of the file can't always be noticed.** If it was cut inside a quoted field, a quote in a later export can close that field. What's between them then counts as one row, and the lines of a later note can count as rows, and be dropped as repeats.
 - **UTF-16 that has no mark, or that starts further into the file, isn't noticed,** so its rows can be cut in the middle of a character.
 - **Don't replace a file that another program still has open to write,** such as a live log. What that program writes after the run is lost.
-- **Don't replace a file while it's being edited.** An edit that keeps both the size and the modification time isn't noticed, and neither is one in the instant before the result takes the file's name. Either is lost.
+- **Don't replace a file while it's being edited.** An edit that keeps both the size and the modification time isn't noticed, and neither is one in the instant before the result takes the file's name. A run in place loses either.
 - **Don't redirect a run's output to its input,** but use `--out`. The shell empties the file in `keepfirst FILE > FILE` before the program starts. Other redirections are refused, with two exceptions that NOTES.md gives.
 - **The temporary file has no checksums.** If a disk damages it, no first copy is lost, but a repeat can be left in the result or off the list. A later run could then drop a repeat that you never saw listed.
 
